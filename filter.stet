@@ -1,0 +1,101 @@
+// Bloom filters: bit patterns that can rule keys out.
+
+import bitset { BitSet }
+import splitmix
+import xxh
+
+pub type Count = Size where it >= 1
+
+// A filter has this many bits, and each key sets up to `hashes` of them. Filters can only be
+// combined if they have the same shape.
+pub data Shape { bits: Count, hashes: Count }
+
+pub type ShapeError = rate_out_of_range | too_many_bits
+
+ShapeError is Shown {
+  fn text(self) -> Text {
+    match self {
+      :rate_out_of_range => "a false positive rate has to be more than 0 and less than 1"
+      :too_many_bits => "a filter for that many keys would need more than 2^56 bits"
+    }
+  }
+}
+
+// Returns the smallest shape whose filter, once it holds this many different keys, is expected to
+// let through no more than this share of all others.
+pub fn Shape.for_keys(keys: Count, false_positive_rate: F64 = 0.01) -> Shape fails ShapeError {
+  if not 0.0 < false_positive_rate < 1.0 { fail :rate_out_of_range }
+
+  // The best filter is about half full, so that each hash halves the rate.
+  hashes = max((-false_positive_rate.log2()).round(), 1.0)
+  fill = false_positive_rate.pow(1.0 / hashes)
+  bits = (-hashes * F64(keys) / (1.0 - fill).ln()).ceil()
+  Shape {
+    bits: bits.to_int(1, 1 << 56) else fail :too_many_bits,
+    hashes: hashes.to_int(1, 1074) else panic("no positive float is less than 2^-1074"),
+  }
+}
+
+// A key is hashed once, however many filters it's tested against.
+pub fn hash_of(key: [u8]) -> u64 { xxh.xxh64(key) }
+
+// Returns the position of the nth bit that a key with this hash sets.
+fn Shape.position(self, hash: u64, nth: Size) -> Size {
+  claim result < @bits
+
+  Size(splitmix.mix(hash +% u64(nth) *% splitmix.increment).mul_high(u64(@bits)))
+}
+
+pub type Filter { pub readonly shape: Shape, ones: BitSet }
+
+pub fn Filter.new(shape: Shape) -> Filter {
+  claim result.shape == shape
+  claim every bit: Int { not result.has_bit(bit) }
+
+  // Room is made for the last bit now, since a set that grew bit by bit could take twice as much.
+  var ones = BitSet.new()
+  ones.add(shape.bits - 1)
+  ones.remove(shape.bits - 1)
+  Filter { shape, ones }
+}
+
+pub fn Filter.has_bit(self, bit: Int) -> Bool { @ones.has(bit) }
+
+// Returns false only if no key with this hash was added.
+pub fn Filter.may_hold(self, hash: u64) -> Bool {
+  claim result == every nth in 0..@shape.hashes { @has_bit(@shape.position(hash, nth)) }
+
+  for nth in 0..@shape.hashes {
+    if not @has_bit(@shape.position(hash, nth)) { return false }
+  }
+
+  true
+}
+
+pub fn Filter.add(edit self, hash: u64) {
+  claim @shape == old @shape and @may_hold(hash)
+  claim every bit: Int {
+    if (old self).has_bit(bit) { @has_bit(bit) }
+  }
+
+  for nth in 0..@shape.hashes { @ones.add(@shape.position(hash, nth)) }
+}
+
+// Makes this filter the union of the two.
+pub fn Filter.add_all(edit self, other: Filter) {
+  proved require other.shape == @shape
+  claim @shape == old @shape
+  claim every bit: Int {
+    @has_bit(bit) == ((old self).has_bit(bit) or other.has_bit(bit))
+  }
+
+  @ones.add_all(other.ones)
+}
+
+pub fn Filter.bits_set(self) -> Size { @ones.count() }
+
+// Returns the share of the bits that are set, from 0 to 1.
+pub fn Filter.fill(self) -> F64 { F64(@bits_set()) / F64(@shape.bits) }
+
+// Returns the chance that a key which was never added isn't ruled out.
+pub fn Filter.false_positive_rate(self) -> F64 { @fill().pow(F64(@shape.hashes)) }
