@@ -94,6 +94,9 @@ pub fn Filter.add_all(edit self, other: Filter) {
 
 pub fn Filter.bits_set(self) -> Size { @ones.count() }
 
+// Returns how many bits are set in both filters.
+internal fn Filter.bits_shared(self, other: Filter) -> Size { @ones.count_shared(other.ones) }
+
 // Returns the share of the bits that are set, from 0 to 1.
 pub fn Filter.fill(self) -> F64 { F64(@bits_set()) / F64(@shape.bits) }
 
