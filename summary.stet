@@ -13,7 +13,7 @@ pub type Summary {
 // Returns a summary of no keys.
 pub fn Summary.new(shape: Shape) -> Summary {
   claim result.filter.shape == shape and result.bounds is none
-  claim every bit: Int { not result.filter.has_bit(bit) }
+  claim every mark: Mark { not result.has(mark) }
 
   Summary { bounds: none, filter: Filter.new(shape) }
 }
@@ -47,11 +47,7 @@ pub fn Summary.add(edit self, key: [u8]) {
 pub fn Summary.add_all(edit self, other: Summary) {
   require other.filter.shape == @filter.shape
   claim @filter.shape == old @filter.shape
-  claim every bit: Int {
-    @filter.has_bit(bit) == ((old @filter).has_bit(bit) or other.filter.has_bit(bit))
-  }
-
-  claim encloses(@bounds, old @bounds) and encloses(@bounds, other.bounds)
+  claim every mark: Mark { @has(mark) == ((old self).has(mark) or other.has(mark)) }
 
   if other.bounds is some(bounds) { widen(edit @bounds, bounds.low, bounds.high) }
   @filter.add_all(other.filter)
@@ -66,8 +62,13 @@ internal fn Summary.admits(self, key: [u8], hash: u64) -> Bool {
 }
 
 fn widen(edit bounds: Bounds?, low: [u8], high: [u8]) {
-  claim bounds is some(wider) and wider.low <= low and high <= wider.high
-  claim encloses(bounds, old bounds)
+  claim every key: List<u8> {
+    starts_by(bounds, key) == (starts_by(old bounds, key) or low <= key)
+  }
+
+  claim every key: List<u8> {
+    reaches(bounds, key) == (reaches(old bounds, key) or key <= high)
+  }
 
   if edit bounds is some(known) {
     if low < known.low { known.low = low }
@@ -77,7 +78,42 @@ fn widen(edit bounds: Bounds?, low: [u8], high: [u8]) {
   }
 }
 
-pub spec fn encloses(outer: Bounds?, inner: Bounds?) -> Bool {
-  narrow = inner else return true
-  outer is some(wide) and wide.low <= narrow.low and narrow.high <= wide.high
+// A mark is one thing that a summary can say: that a bit is set, that it has a key no greater than
+// this one, or that it has a key no less. A union has just the marks of its parts, so one claim
+// about marks pins down both its filter and its bounds.
+internal type Mark = bit(Int) | starts_by(List<u8>) | reaches(List<u8>)
+
+internal spec fn Summary.has(self, mark: Mark) -> Bool {
+  match mark {
+    :bit(bit) => @filter.has_bit(bit)
+    :starts_by(key) => starts_by(@bounds, key)
+    :reaches(key) => reaches(@bounds, key)
+  }
+}
+
+spec fn starts_by(bounds: Bounds?, key: [u8]) -> Bool { bounds is some(known) and known.low <= key }
+
+spec fn reaches(bounds: Bounds?, key: [u8]) -> Bool { bounds is some(known) and key <= known.high }
+
+// A summary that has all of another's marks lets through every key that the other does.
+internal proof fn admits_more(whole: Summary, part: Summary, key: List<u8>, hash: u64) {
+  require whole.filter.shape == part.filter.shape
+  require every mark: Mark {
+    if part.has(mark) { whole.has(mark) }
+  }
+
+  claim if part.admits(key, hash) { whole.admits(key, hash) }
+
+  prove every bit: Int {
+    if part.has(:bit(bit)) { whole.has(:bit(bit)) }
+  }
+
+  prove every bit: Int {
+    if part.filter.has_bit(bit) { whole.filter.has_bit(bit) }
+  } by {
+    prove part.has(:bit(bit))
+  }
+
+  prove if part.has(:starts_by(key)) { whole.has(:starts_by(key)) }
+  prove if part.has(:reaches(key)) { whole.has(:reaches(key)) }
 }

@@ -1,0 +1,270 @@
+// A balanced tree with batches at its leaves, in which each branch summarizes all that's below it.
+// It splits and merges as a B-tree does, but a branch's children are in no order.
+
+import ./filter { Shape }
+import ./similarity { Distance, distance }
+import ./summary { Mark, Summary, admits_more }
+
+// A wider branch would fill its filter sooner, and narrower ones would need more filters.
+const min_children = 3
+const max_children = 8
+
+pub data Batch { name: Text, summary: Summary }
+
+pub type Node = leaf(Frozen<Batch>) | branch(Branch)
+
+pub type Branch {
+  pub readonly height: Size,  // This is 1 if the children are batches.
+  pub readonly summary: Summary,
+  pub readonly children: List<Node>,
+}
+  // Its filter is the union of its children's, and its bounds are the narrowest around theirs.
+  claim every mark: Mark { @summary.has(mark) == any_has(@children, mark) }
+  // Every batch is the same number of levels down.
+  claim @height >= 1 and are_siblings(@children, @summary.filter.shape, @height - 1)
+
+pub type Tree { pub readonly root: Branch }
+  // The root may have fewer children than other branches, but it doesn't add a needless level.
+  claim @root.children.size <= max_children and (@root.height == 1 or @root.children.size >= 2)
+
+pub fn Tree.new(shape: Shape) -> Tree {
+  claim result.shape() == shape
+  claim every batch: Batch { result.count(batch) == 0 }
+
+  Tree { root: Branch.over([], shape, 1) }
+}
+
+pub fn Tree.shape(self) -> Shape { @root.summary.filter.shape }
+
+pub fn Tree.insert(edit self, take batch: Frozen<Batch>) {
+  proved require batch.summary.filter.shape == @shape()
+  claim @shape() == (old self).shape()
+  claim every other: Batch {
+    @count(other) == (old self).count(other) + one_if_same(old batch.value, other)
+  }
+
+  @root.insert(batch)
+  if @root.children.size <= max_children { return }
+
+  // The tree only grows at the top, which keeps every batch at the same depth.
+  (shape, height) = (@root.summary.filter.shape, @root.height)
+  var halves = List<Node>()
+  adopt(edit halves, replace(edit @root, Branch.over([], shape, 1)))
+  @root = Branch.over(halves, shape, height + 1)
+}
+
+// Adds each batch below this branch whose own summary admits the key.
+pub fn Branch.search(self, key: [u8], hash: u64, edit found: List<Frozen<Batch>>) {
+  claim every batch: Batch {
+    copies(found, batch)
+      == copies(old found, batch)
+        + if batch.summary.admits(key, hash) { count_in(@children, batch) } else { 0 }
+  }
+
+  if not @summary.admits(key, hash) {
+    prove every batch: Batch {
+      if count_in(@children, batch) > 0 { not batch.summary.admits(key, hash) }
+    } by {
+      admits_what_is_below(self, batch, key, hash)
+    }
+
+    return
+  }
+
+  for done, child in @children {
+    invariant every batch: Batch {
+      copies(found, batch)
+        == copies(old found, batch)
+          + if batch.summary.admits(key, hash) { count_in(@children[..done], batch) } else { 0 }
+    }
+
+    match child {
+      :leaf(batch) => if batch.summary.admits(key, hash) { found.push(batch) }
+      :branch(branch) => branch.search(key, hash, edit found)
+    }
+  }
+}
+
+fn Node.summary(self) -> read Summary {
+  match self {
+    :leaf(batch) => batch.summary
+    :branch(branch) => branch.summary
+  }
+}
+
+fn Branch.over(take children: List<Node>, shape: Shape, height: Size) -> Branch {
+  proved require height >= 1 and are_siblings(children, shape, height - 1)
+  claim identical(result.children, old children)
+  claim result.height == height and result.summary.filter.shape == shape
+
+  Branch { height, summary: union_of(children, shape), children }
+}
+
+fn union_of(nodes: [Node], shape: Shape) -> Summary {
+  proved require every node in nodes { node.summary().filter.shape == shape }
+  claim result.filter.shape == shape
+  claim every mark: Mark { result.has(mark) == any_has(nodes, mark) }
+
+  var union = Summary.new(shape)
+  for done, node in nodes {
+    invariant union.filter.shape == shape
+    invariant every mark: Mark { union.has(mark) == any_has(nodes[..done], mark) }
+
+    union.add_all(node.summary())
+  }
+
+  union
+}
+
+// Puts a batch beside the ones that it's most like. This may leave the branch with one child too
+// many, for its parent to deal with.
+fn Branch.insert(edit self, take batch: Frozen<Batch>) {
+  proved require batch.summary.filter.shape == @summary.filter.shape
+  proved require @height == 1 or @children.size > 0
+  claim terminates
+  claim @height == old @height and @summary.filter.shape == old @summary.filter.shape
+  claim old @children.size <= @children.size <= old @children.size + 1
+  claim every mark: Mark {
+    @summary.has(mark) == ((old @summary).has(mark) or (old batch).summary.has(mark))
+  }
+
+  claim every other: Batch {
+    count_in(@children, other)
+      == count_in(old @children, other) + one_if_same(old batch.value, other)
+  }
+
+  @summary.add_all(batch.summary)
+  if @height == 1 { return @children.push(:leaf(batch)) }
+
+  var child = take_branch(edit @children, nearest(@children, batch.summary))
+  child.insert(batch)  // allow(deep-input): the tree is balanced, so it's only log n deep.
+  adopt(edit @children, child)
+}
+
+// Returns the position of the node that a newcomer fits best.
+fn nearest(nodes: [Node], newcomer: Summary) -> Size {
+  require nodes.size > 0
+  claim result < nodes.size
+
+  nodes.find_min_by(node => distance(node.summary(), newcomer)) else never
+}
+
+fn take_branch(edit nodes: List<Node>, at: Size) -> Branch {
+  require at < nodes.size
+  claim identical(nodes, (old nodes).without(at))
+    and (old nodes)[at] is :branch(branch)
+    and identical(branch, result)
+
+  :branch(branch) = nodes.remove(at) else panic("only the lowest branches have batches as children")
+  branch
+}
+
+// Adds a branch to its siblings, as two branches if it has too many children.
+fn adopt(edit siblings: List<Node>, take branch: Branch) {
+  proved require min_children <= branch.children.size <= 2 * max_children
+  proved require are_siblings(siblings, branch.summary.filter.shape, branch.height)
+  claim are_siblings(siblings, (old branch).summary.filter.shape, (old branch).height)
+  claim siblings.size
+    == old siblings.size + if (old branch).children.size > max_children { 2 } else { 1 }
+  claim every mark: Mark {
+    any_has(siblings, mark) == (any_has(old siblings, mark) or (old branch).summary.has(mark))
+  }
+
+  claim every batch: Batch {
+    count_in(siblings, batch)
+      == count_in(old siblings, batch) + count_in((old branch).children, batch)
+  }
+
+  if branch.children.size <= max_children { return siblings.push(:branch(branch)) }
+
+  Branch { height, summary, children } = take branch
+  (first, second) = split(children)
+  siblings.push(:branch(Branch.over(first, summary.filter.shape, height)))
+  siblings.push(:branch(Branch.over(second, summary.filter.shape, height)))
+}
+
+// Divides nodes into two groups of similar ones. It chains each node to the one that's most like
+// it, starting from the lowest, and cuts the weakest link that leaves both groups a valid size.
+fn split(take nodes: List<Node>) -> (List<Node>, List<Node>) {
+  require max_children < nodes.size <= 2 * max_children
+  claim is_permutation(result.0 + result.1, old nodes)
+  claim min_children <= result.0.size <= max_children
+    and min_children <= result.1.size <= max_children
+
+  var chain: List<Node> = [nodes.remove(lowest(nodes))], links = List<Distance>()
+  while not nodes.is_empty() {
+    invariant is_permutation(chain + nodes, old nodes) and chain.size == links.size + 1
+
+    distances = nodes.map(node => distance(chain[chain.size - 1].summary(), node.summary()))
+    next = distances.find_min_by(link => link) else never
+    links.push(distances[next])
+    chain.push(nodes.remove(next))
+  }
+
+  fewest = max(min_children, chain.size - max_children)
+  cut = links[fewest - 1..chain.size - fewest].find_max_by(link => link) else never
+  second = chain.split_off(fewest + cut)
+  (chain, second)
+}
+
+fn lowest(nodes: [Node]) -> Size {
+  require nodes.size > 0
+  claim result < nodes.size
+
+  nodes.find_min_by(node => node.summary().bounds?.low else []) else never
+}
+
+// The claims are written in terms of these definitions.
+
+// How many times a batch is in the tree.
+pub spec fn Tree.count(self, batch: Batch) -> Int { count_in(@root.children, batch) }
+
+pub spec fn count_in(nodes: [Node], batch: Batch) -> Int {
+  claim result >= 0
+
+  nodes.sum(node => node.count(batch))
+}
+
+spec fn Node.count(self, batch: Batch) -> Int {
+  claim result >= 0
+
+  match self {
+    :leaf(own) => one_if_same(own.value, batch)
+    :branch(branch) => branch.children.sum(child => child.count(batch))
+  }
+}
+
+pub spec fn copies(batches: [Frozen<Batch>], batch: Batch) -> Int {
+  batches.sum(each => one_if_same(each.value, batch))
+}
+
+pub spec fn one_if_same(a: Batch, b: Batch) -> Int {
+  if identical(a, b) { 1 } else { 0 }
+}
+
+spec fn any_has(nodes: [Node], mark: Mark) -> Bool {
+  any node in nodes { node.summary().has(mark) }
+}
+
+// Whether nodes can share a parent: they have one shape and one height, and each that's a branch
+// has neither too few children nor too many.
+spec fn are_siblings(nodes: [Node], shape: Shape, height: Int) -> Bool {
+  every node in nodes {
+    node.summary().filter.shape == shape and match node {
+      :leaf(_) => height == 0
+      :branch(branch) =>
+        branch.height == height and min_children <= branch.children.size <= max_children
+    }
+  }
+}
+
+// This is why a search can skip a branch that rules the key out.
+proof fn admits_what_is_below(branch: Branch, batch: Batch, key: List<u8>, hash: u64) {
+  require count_in(branch.children, batch) > 0 and batch.summary.admits(key, hash)
+  claim branch.summary.admits(key, hash)
+
+  if branch.children.first_where(child => child.count(batch) > 0) is some(child) {
+    if child is :branch(below) { admits_what_is_below(below, batch, key, hash) }
+    admits_more(branch.summary, child.summary(), key, hash)
+  }
+}

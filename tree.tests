@@ -1,0 +1,76 @@
+import ./filter { hash_of }
+
+const shape = Shape { bits: 128, hashes: 2 }
+
+fn batch_of(name: Str, keys: [Text]) -> Frozen<Batch> {
+  Frozen.of(Batch { name, summary: Summary.of(shape, keys) })
+}
+
+// Checks the rules of a branch and of all that's below it, and returns the names of its batches.
+fn check(branch: Branch) -> List<Text> {
+  summaries = branch.children.map(child => copy child.summary())
+  for bit in 0..branch.summary.filter.shape.bits {
+    expect branch.summary.filter.has_bit(bit) == summaries.any(each => each.filter.has_bit(bit))
+  }
+
+  expect branch.summary.bounds?.low == summaries.filter_map(each => each.bounds?.low).min()
+  expect branch.summary.bounds?.high == summaries.filter_map(each => each.bounds?.high).max()
+
+  var names = List<Text>()
+  for child in branch.children {
+    match child {
+      :leaf(batch) => {
+        expect branch.height == 1
+        names.push(batch.name)
+      }
+      :branch(below) => {
+        expect below.height == branch.height - 1 and 3 <= below.children.size <= 8
+        names.append(check(below))
+      }
+    }
+  }
+
+  names
+}
+
+fn expect_holds(tree: Tree, batches: [Frozen<Batch>]) {
+  expect check(tree.root).sorted() == batches.map(batch => batch.name).sorted()
+  expect tree.root.children.size <= 8 and (tree.root.height == 1 or tree.root.children.size >= 2)
+}
+
+fn names_found(tree: Tree, key: Str) -> List<Text> {
+  var found = List<Frozen<Batch>>()
+  tree.root.search(key, hash_of(key), edit found)
+  found.map(batch => batch.name).sorted()
+}
+
+test "a ninth batch splits the root between the two kinds" {
+  var tree = Tree.new(shape)
+  for n in 0..9 {
+    tree.insert(batch_of("{n}", [if n % 3 == 0 { "a{n}" } else { "z{n}" }]))
+  }
+
+  [:branch(first), :branch(second)] = tree.root.children else panic("the root didn't split in two")
+  expect check(first).sorted() == ["0", "3", "6"] and second.children.size == 6
+}
+
+test "a search finds what testing every batch would" (contents: [[u8; 3]], key: u8) {
+  var tree = Tree.new(shape), batches = List<Frozen<Batch>>()
+  for n, keys in contents {
+    batches.push(batch_of("{n}", keys.map(each => "{each}")))
+    tree.insert(batches[n])
+    expect_holds(tree, batches)
+  }
+
+  expected = batches.filter(batch => batch.summary.may_hold("{key}")).map(batch => batch.name)
+  expect names_found(tree, "{key}") == expected.sorted()
+}
+
+test "the tree stays balanced if keys rise, fall, jump about or never change" {
+  step = each(1, 999, 377, 0)
+  batches = List.filled_by(200, n => batch_of("{n}", [(n * step % 1000).zero_pad(3)]))
+  var tree = Tree.new(shape)
+  for batch in batches { tree.insert(batch) }
+  expect_holds(tree, batches)
+  expect 3 <= tree.root.height <= 5
+}
