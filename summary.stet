@@ -9,6 +9,10 @@ pub type Summary {
   pub readonly bounds: Bounds?,  // A summary of no keys has none.
   pub readonly filter: Filter,
 }
+  // A lookup of its least key finds it, which is how the tree finds a batch to remove.
+  claim if @bounds is some(known) {
+    known.low <= known.high and @filter.may_hold(hash_of(known.low))
+  }
 
 // Returns a summary of no keys.
 pub fn Summary.new(shape: Shape) -> Summary {

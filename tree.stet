@@ -1,7 +1,7 @@
 // A balanced tree with batches at its leaves, in which each branch summarizes all that's below it.
 // It splits and merges as a B-tree does, but a branch's children are in no order.
 
-import ./filter { Shape }
+import ./filter { Shape, hash_of }
 import ./similarity { Distance, distance }
 import ./summary { Mark, Summary, admits_more }
 
@@ -53,6 +53,27 @@ pub fn Tree.insert(edit self, take batch: Frozen<Batch>) {
   @root = Branch.over(halves, shape, height + 1)
 }
 
+// Removes a batch that's in the tree. Its least key leads the way to it, as in a search, so nothing
+// has to keep track of where batches are.
+pub fn Tree.remove(edit self, batch: Batch) {
+  proved require @count(batch) > 0
+  proved require every other: Batch {
+    if @count(other) > 0 and other.name == batch.name { identical(other, batch) }
+  }
+
+  require batch.summary.bounds is not none
+  claim @shape() == (old self).shape()
+  claim every other: Batch {
+    @count(other) == (old self).count(other) - one_if_same(batch, other)
+  }
+
+  key = (batch.summary.bounds else never).low
+  _ = @root.remove(batch.name, key, hash_of(key))
+
+  // The tree only shrinks at the top too.
+  if @root.height > 1 and @root.children.size == 1 { @root = take_branch(edit @root.children, 0) }
+}
+
 // Adds each batch below this branch whose own summary admits the key.
 pub fn Branch.search(self, key: [u8], hash: u64, edit found: List<Frozen<Batch>>) {
   claim every batch: Batch {
@@ -62,12 +83,7 @@ pub fn Branch.search(self, key: [u8], hash: u64, edit found: List<Frozen<Batch>>
   }
 
   if not @summary.admits(key, hash) {
-    prove every batch: Batch {
-      if count_in(@children, batch) > 0 { not batch.summary.admits(key, hash) }
-    } by {
-      admits_what_is_below(self, batch, key, hash)
-    }
-
+    proof rules_out_all_below(self, key, hash)
     return
   }
 
@@ -139,6 +155,75 @@ fn Branch.insert(edit self, take batch: Frozen<Batch>) {
   var child = take_branch(edit @children, nearest(@children, batch.summary))
   child.insert(batch)  // allow(deep-input): the tree is balanced, so it's only log n deep.
   adopt(edit @children, child)
+}
+
+// Removes a batch that has this name and admits this key. This may leave the branch with one child
+// too few, for its parent to deal with.
+fn Branch.remove(edit self, name: Str, key: [u8], hash: u64) -> Frozen<Batch>? {
+  proved require @height == 1 or @children.size >= 2
+  claim terminates
+  claim @height == old @height and @summary.filter.shape == old @summary.filter.shape
+  claim old @children.size - 1 <= @children.size <= old @children.size
+  claim if result is some(removed) {
+    removed.name == name and every other: Batch {
+      count_in(@children, other)
+        == count_in(old @children, other) - one_if_same(removed.value, other)
+    }
+  } else {
+    identical(self, old self) and every other: Batch {
+      if other.name == name and other.summary.admits(key, hash) { count_in(@children, other) == 0 }
+    }
+  }
+
+  if not @summary.admits(key, hash) {
+    proof rules_out_all_below(self, key, hash)
+    return none
+  }
+
+  for at in 0..@children.size {
+    invariant identical(self, old self)
+    invariant every other: Batch {
+      if other.name == name and other.summary.admits(key, hash) {
+        count_in(@children[..at], other) == 0
+      }
+    }
+
+    removed = match edit @children[at] {
+      :leaf(batch) => if batch.name == name { some(copy batch) } else { none }
+      // allow(deep-input): the tree is balanced, so it's only log n deep.
+      :branch(child) => child.remove(name, key, hash)
+    }
+
+    if removed is none { continue }
+    match @children[at] {
+      :leaf(_) => @children.remove(at)
+      :branch(child) => if child.children.size < min_children { merge(edit @children, at) }
+    }
+
+    // Bits can't just be cleared, since other batches may have set them too.
+    @summary = union_of(@children, @summary.filter.shape)
+    return removed
+  }
+
+  none
+}
+
+// Merges a branch that has too few children with the sibling that it's most like.
+fn merge(edit siblings: List<Node>, at: Size) {
+  require at < siblings.size and siblings.size >= 2
+  proved require siblings[at] is :branch(small)
+    and small.children.size < min_children
+    and are_siblings(siblings.without(at), small.summary.filter.shape, small.height)
+  claim (old siblings)[at] is :branch(small)
+    and are_siblings(siblings, small.summary.filter.shape, small.height)
+  claim old siblings.size - 1 <= siblings.size <= old siblings.size
+  claim every batch: Batch { count_in(siblings, batch) == count_in(old siblings, batch) }
+
+  small = take_branch(edit siblings, at)
+  var merged = take_branch(edit siblings, nearest(siblings, small.summary))
+  merged.summary.add_all(small.summary)
+  merged.children.append(small.children)
+  adopt(edit siblings, merged)
 }
 
 // Returns the position of the node that a newcomer fits best.
@@ -259,6 +344,21 @@ spec fn are_siblings(nodes: [Node], shape: Shape, height: Int) -> Bool {
 }
 
 // This is why a search can skip a branch that rules the key out.
+proof fn rules_out_all_below(branch: Branch, key: List<u8>, hash: u64) {
+  require not branch.summary.admits(key, hash)
+  claim every batch: Batch {
+    if batch.summary.admits(key, hash) { count_in(branch.children, batch) == 0 }
+  }
+
+  prove every batch: Batch {
+    if count_in(branch.children, batch) > 0 and batch.summary.admits(key, hash) {
+      branch.summary.admits(key, hash)
+    }
+  } by {
+    admits_what_is_below(branch, batch, key, hash)
+  }
+}
+
 proof fn admits_what_is_below(branch: Branch, batch: Batch, key: List<u8>, hash: u64) {
   require count_in(branch.children, batch) > 0 and batch.summary.admits(key, hash)
   claim branch.summary.admits(key, hash)

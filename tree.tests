@@ -74,3 +74,27 @@ test "the tree stays balanced if keys rise, fall, jump about or never change" {
   expect_holds(tree, batches)
   expect 3 <= tree.root.height <= 5
 }
+
+test "removing a batch clears only the bits that no other batch has" {
+  var tree = Tree.new(shape)
+  (first, second) = (batch_of("first", ["gull", "tern"]), batch_of("second", ["gull"]))
+  tree.insert(first)
+  tree.insert(second)
+  tree.remove(first.value)
+  expect_holds(tree, [second])
+  expect names_found(tree, "gull") == ["second"] and not tree.root.summary.may_hold("tern")
+}
+
+test "the tree stays balanced as it shrinks to nothing, in any order" {
+  // With a step of 0, every batch has the same key, so only its name tells it apart.
+  (key_step, removal_step) = (each(1, 377, 0), each(0, 1, 7))
+  var batches = List.filled_by(90, n => batch_of("{n}", [(n * key_step % 1000).zero_pad(3)]))
+  var tree = Tree.new(shape)
+  for batch in batches { tree.insert(batch) }
+  for turn in 0..90 {
+    tree.remove(batches.remove(turn * removal_step % batches.size).value)
+    expect_holds(tree, batches)
+  }
+
+  expect tree.root.height == 1 and tree.root.summary.filter.bits_set() == 0
+}
