@@ -1,14 +1,160 @@
 // Finds which of many batches might hold a key, without storing their keys.
+//
+//     var index = bloomtree.Index.new(bloomtree.Shape.for_keys(100_000))
+//     index.put("march", ["gull", "heron"])
+//     index.put("april", ["heron", "tern"])
+//     index.candidates("heron")  // ["april", "march"]
+//
+// A key is any bytes, and text can be passed as one. A candidate may turn out not to have the key,
+// but a batch that has it is always a candidate.
 
 pub module
 
-import ./filter
-import ./summary
+import ./filter as filters
+import ./summary as summaries
+import ./tree { Batch, Tree, copies }
 
-pub type Count = filter.Count
+pub type Count = filters.Count
+pub type Shape = filters.Shape
+pub type ShapeError = filters.ShapeError
+pub type Filter = filters.Filter
+pub type Bounds = summaries.Bounds
+pub type Summary = summaries.Summary
 
-pub type Shape = filter.Shape
-pub type ShapeError = filter.ShapeError
-pub type Summary = summary.Summary
-pub type Bounds = summary.Bounds
-pub type Filter = filter.Filter
+// The map and the tree share each batch, so its filter is only stored once.
+pub type Index { batches: Map<Text, Frozen<Batch>>, tree: Tree }
+  claim every name, batch in @batches {
+    batch.name == name and batch.summary.filter.shape == @tree.shape()
+  }
+  // The tree has each registered batch once and nothing else, but leaves out any that has no keys.
+  claim every batch: Batch {
+    @tree.count(batch) == if belongs_in_tree(@batches, batch) { 1 } else { 0 }
+  }
+
+spec fn belongs_in_tree(batches: Map<Text, Frozen<Batch>>, batch: Batch) -> Bool {
+  batches.get(batch.name) is some(known)
+    and identical(known.value, batch)
+    and batch.summary.bounds is not none
+}
+
+// A summary can't be registered in an index whose filters have another shape.
+pub data WrongShape { expected: Shape, given: Shape }
+
+WrongShape is Shown {
+  fn text(self) -> Text {
+    "the summary has {@given.bits} bits and {@given.hashes} hashes, "
+      + "but the index has {@expected.bits} and {@expected.hashes}"
+  }
+}
+
+// Returns an empty index, all of whose filters will have this shape.
+pub fn Index.new(shape: Shape) -> Index {
+  claim result.shape() == shape
+  claim every name: Text { result.summary(name) is none }
+
+  Index { batches: Map(), tree: Tree.new(shape) }
+}
+
+pub fn Index.shape(self) -> Shape { @tree.shape() }
+
+// Returns how many batches are registered.
+pub fn Index.size(self) -> Size { @batches.size }
+
+// Returns the names of all the batches, sorted.
+pub fn Index.names(self) -> List<Text> { @batches.keys().sorted() }
+
+// Returns all that the index keeps of a batch, or none if no batch has this name.
+pub fn Index.summary(self, name: Str) -> read Summary? {
+  from self
+
+  (try @batches.get(name)).summary
+}
+
+// Registers a batch with its keys. It replaces any batch that has the same name.
+pub fn Index.put(edit self, name: Str, keys: [Text]) {
+  claim @summary(name) is some(own) and every key in keys { own.may_hold(key) }
+  claim @only_differs_in(old self, name)
+
+  @register(name, Summary.of(@shape(), keys))
+}
+
+// Does the same with a summary that the caller has built, which suits keys that aren't text or that
+// are read a few at a time.
+pub fn Index.put_summary(edit self, name: Str, take summary: Summary) fails WrongShape {
+  claim fails == ((old summary).filter.shape != (old self).shape())
+  claim if succeeds {
+    @summary(name) is some(own) and identical(own, old summary)
+  } else {
+    identical(self, old self)
+  }
+
+  claim @only_differs_in(old self, name)
+
+  if summary.filter.shape != @shape() {
+    fail WrongShape { expected: @shape(), given: summary.filter.shape }
+  }
+
+  @register(name, summary)
+}
+
+fn Index.register(edit self, name: Str, take summary: Summary) {
+  proved require summary.filter.shape == @shape()
+  claim @summary(name) is some(own) and identical(own, old summary)
+  claim @only_differs_in(old self, name)
+
+  @remove(name)
+  batch = Frozen.of(Batch { name, summary })
+  if batch.summary.bounds is not none { @tree.insert(batch) }
+  @batches[name] = batch
+}
+
+// Removes a batch, and returns false if no batch had this name.
+pub fn Index.remove(edit self, name: Str) -> ignorable Bool {
+  claim result == ((old self).summary(name) is not none) and @summary(name) is none
+  claim @only_differs_in(old self, name)
+
+  batch = @batches.swap_remove(name) else return false
+  if batch.summary.bounds is not none { @tree.remove(batch.value) }
+  true
+}
+
+// Returns the names of the batches that might hold a key, sorted.
+pub fn Index.candidates(self, key: [u8]) -> List<Text> {
+  // They're exactly the batches whose own summaries let the key through, and none is named twice.
+  claim every name: Text {
+    result.has(name) == (@summary(name) is some(own) and own.may_hold(key))
+  }
+
+  claim every name: Text { result.count_of(name) <= 1 }
+  claim result.is_sorted()
+
+  var found = List<Frozen<Batch>>()
+  @tree.root.search(key, filters.hash_of(key), edit found)
+  prove every batch in found { copies(found, batch.value) >= 1 }
+  prove every batch in found {
+    belongs_in_tree(@batches, batch.value) and batch.summary.may_hold(key)
+  }
+
+  var names = found.map(batch => batch.name)
+  prove every name: Text { names.count_of(name) <= 1 } by {
+    if @batches.get(name) is some(batch) { named_once_per_copy(found, batch.value) }
+  }
+
+  names.sort()
+  names
+}
+
+// Whether the index is as it was before, apart from the batch with this name.
+pub spec fn Index.only_differs_in(self, before: Index, name: Str) -> Bool {
+  @shape() == before.shape() and every other: Text {
+    other == name or identical(@summary(other), before.summary(other))
+  }
+}
+
+proof fn named_once_per_copy(found: [Frozen<Batch>], batch: Batch) {
+  require every each in found {
+    if each.name == batch.name { identical(each.value, batch) }
+  }
+
+  claim found.map(each => each.name).count_of(batch.name) == copies(found, batch)
+}

@@ -101,7 +101,7 @@ pub fn Branch.search(self, key: [u8], hash: u64, edit found: List<Frozen<Batch>>
   }
 }
 
-fn Node.summary(self) -> read Summary {
+pub fn Node.summary(self) -> read Summary {
   match self {
     :leaf(batch) => batch.summary
     :branch(branch) => branch.summary

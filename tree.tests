@@ -1,4 +1,5 @@
 import ./filter { hash_of }
+import ./helpers { check_branch, check_tree }
 
 const shape = Shape { bits: 128, hashes: 2 }
 
@@ -6,36 +7,8 @@ fn batch_of(name: Str, keys: [Text]) -> Frozen<Batch> {
   Frozen.of(Batch { name, summary: Summary.of(shape, keys) })
 }
 
-// Checks the rules of a branch and of all that's below it, and returns the names of its batches.
-fn check(branch: Branch) -> List<Text> {
-  summaries = branch.children.map(child => copy child.summary())
-  for bit in 0..branch.summary.filter.shape.bits {
-    expect branch.summary.filter.has_bit(bit) == summaries.any(each => each.filter.has_bit(bit))
-  }
-
-  expect branch.summary.bounds?.low == summaries.filter_map(each => each.bounds?.low).min()
-  expect branch.summary.bounds?.high == summaries.filter_map(each => each.bounds?.high).max()
-
-  var names = List<Text>()
-  for child in branch.children {
-    match child {
-      :leaf(batch) => {
-        expect branch.height == 1
-        names.push(batch.name)
-      }
-      :branch(below) => {
-        expect below.height == branch.height - 1 and 3 <= below.children.size <= 8
-        names.append(check(below))
-      }
-    }
-  }
-
-  names
-}
-
 fn expect_holds(tree: Tree, batches: [Frozen<Batch>]) {
-  expect check(tree.root).sorted() == batches.map(batch => batch.name).sorted()
-  expect tree.root.children.size <= 8 and (tree.root.height == 1 or tree.root.children.size >= 2)
+  expect check_tree(tree) == batches.map(batch => batch.name).sorted()
 }
 
 fn names_found(tree: Tree, key: Str) -> List<Text> {
@@ -51,7 +24,7 @@ test "a ninth batch splits the root between the two kinds" {
   }
 
   [:branch(first), :branch(second)] = tree.root.children else panic("the root didn't split in two")
-  expect check(first).sorted() == ["0", "3", "6"] and second.children.size == 6
+  expect check_branch(first).sorted() == ["0", "3", "6"] and second.children.size == 6
 }
 
 test "a search finds what testing every batch would" (contents: [[u8; 3]], key: u8) {

@@ -1,0 +1,118 @@
+import random
+import ./helpers { check_tree }
+
+fn birds() -> Index {
+  var index = Index.new(Shape.for_keys(1000))
+  index.put("march", ["gull", "heron"])
+  index.put("april", ["heron", "tern"])
+  index
+}
+
+test "a lookup names the batches that hold the key, in order" {
+  expect birds().candidates("heron") == ["april", "march"]
+  expect birds().candidates("gull") == ["march"]
+  expect birds().candidates(each("", "auk", "ibis", "wren")) == []
+}
+
+test "a batch that's replaced loses its old keys" {
+  var index = birds()
+  index.put("march", ["wren"])
+  expect index.candidates("gull") == [] and index.candidates("wren") == ["march"]
+  expect index.names() == ["april", "march"]
+}
+
+test "a batch can only be removed once" {
+  var index = birds()
+  expect index.remove("april") and not index.remove("april")
+  expect index.candidates("heron") == ["march"] and index.summary("april") is none
+}
+
+test "a batch with no keys is registered, but is never a candidate" {
+  var index = birds()
+  index.put("march", [])
+  expect index.size() == 2 and index.candidates("heron") == ["april"]
+  expect index.candidates("") == [] and index.remove("march")
+}
+
+test "a name or a key may be empty, and a key needn't be text" {
+  var index = birds(), summary = Summary.new(index.shape())
+  summary.add([])
+  summary.add([0xff, 0])
+  index.put_summary("", summary)
+  expect index.candidates([]) == [""] and index.candidates([0xff, 0]) == [""]
+}
+
+test "a summary of another shape is refused, and the old batch stays" {
+  var index = birds()
+  given = each(Shape { bits: 9593, hashes: 6 }, Shape { bits: 9592, hashes: 7 })
+  expect index.put_summary("march", Summary.of(given, ["wren"])) fails WrongShape { .. }
+  expect index.candidates("gull") == ["march"]
+}
+
+test "a copy of an index doesn't change with it" {
+  var index = birds()
+  before = copy index
+  index.remove("march")
+  expect before.candidates("gull") == ["march"] and index.candidates("gull") == []
+}
+
+// The model keeps every batch's keys.
+type Model = Map<Text, List<Text>>
+
+fn expect_agrees(index: Index, model: Model, keys: [Text]) {
+  names = model.keys().sorted()
+  expect index.names() == names and index.size() == names.size
+  expect check_tree(index.tree) == names.filter(name => not model[name].is_empty())
+
+  own = names.map(name => (name, Summary.of(index.shape(), model[name])))
+  for key in keys {
+    found = index.candidates(key)
+    expect names.all(name => found.has(name) or not model[name].has(key))
+    expect found == own.filter(((_, summary)) => summary.may_hold(key)).map(((name, _)) => name)
+  }
+}
+
+type Few = Int where 0 <= it < 24
+type Step = put(Few, List<Few>) | remove(Few)
+
+test "it agrees with a map of every batch's keys" (steps: [Step], bits: Few) {
+  var index = Index.new(Shape { bits: 1 + 4 * bits, hashes: 2 }), model = Model()
+  for step in steps {
+    match step {
+      :put(name, keys) => {
+        model["{name}"] = keys.map(key => "{key}")
+        index.put("{name}", model["{name}"])
+      }
+      :remove(name) => expect index.remove("{name}") == (model.swap_remove("{name}") is not none)
+    }
+
+    expect check_tree(index.tree).size == model.count((_, keys) => not keys.is_empty())
+  }
+
+  expect_agrees(index, model, List.filled_by(25, key => "{key}"))
+}
+
+// Generated steps seldom build more than two levels.
+test "it still agrees as a deep tree grows, churns and shrinks" {
+  var rng = random.new(each(1, 2, 3))
+  var index = Index.new(Shape { bits: 200, hashes: 2 }), model = Model(), tallest = 0
+  for percent_removed in [5, 50, 95] {
+    for turn in 0..1800 {
+      name = "{rng.below(700)}"
+      if rng.below(100) < percent_removed {
+        expect index.remove(name) == (model.swap_remove(name) is not none)
+      } else {
+        start = rng.below(500)
+        model[name] = List.filled_by(rng.below(6), _ => "{start + rng.below(30)}")
+        index.put(name, model[name])
+      }
+
+      tallest = max(tallest, index.tree.root.height)
+      if turn % 200 == 199 {
+        expect_agrees(index, model, List.filled_by(20, _ => "{rng.below(530)}"))
+      }
+    }
+  }
+
+  expect tallest >= 4 and index.tree.root.height <= 3
+}
