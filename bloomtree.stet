@@ -144,6 +144,12 @@ pub fn Index.candidates(self, key: [u8]) -> List<Text> {
   names
 }
 
+// Returns how many summaries a lookup of this key tests. Without the tree, that would be `size()`.
+pub fn Index.lookup_cost(self, key: [u8]) -> Int {
+  var found = List<Frozen<Batch>>()
+  @tree.root.search(key, filters.hash_of(key), edit found)
+}
+
 // Whether the index is as it was before, apart from the batch with this name.
 pub spec fn Index.only_differs_in(self, before: Index, name: Str) -> Bool {
   @shape() == before.shape() and every other: Text {

@@ -116,3 +116,28 @@ test "it still agrees as a deep tree grows, churns and shrinks" {
 
   expect tallest >= 4 and index.tree.root.height <= 3
 }
+
+// The next two tests fail if batches are grouped at random, or by the wrong half of their
+// summaries.
+test "batches with neighboring keys are grouped, in whatever order they come" {
+  step = each(1, 999, 377)
+  var index = Index.new(Shape { bits: 1, hashes: 1 })  // This filter is no help.
+  for n in 0..1000 {
+    day = (n * step % 1000).zero_pad(3)
+    index.put(day, ["{day}/00:00", "{day}/23:59"])
+  }
+
+  for day in 0..1000 { expect index.lookup_cost("{day.zero_pad(3)}/12:00") <= 40 }
+  expect index.lookup_cost("later") == 1
+}
+
+test "batches that share keys are grouped, even if all have the same bounds" {
+  var index = Index.new(Shape.for_keys(2000)), rng = random.new(1)
+  for n in 0..400 {
+    topic = rng.below(20)
+    index.put("{n}", ["!", "~"] + List.filled_by(30, _ => "{rng.below(60)} of {topic}"))
+  }
+
+  costs = List.filled_by(20, topic => index.lookup_cost("0 of {topic}"))
+  expect costs.sum() / costs.size <= 50
+}

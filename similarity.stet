@@ -12,8 +12,9 @@ pub type Distance {
 
 Distance is Ordered
 
-// Returns how badly a newcomer would fit in a group.
-pub fn distance(group: Summary, newcomer: Summary) -> Distance {
+// Returns how badly a newcomer would fit in a group. Most of an insertion's time goes on counting
+// bits here, and `simd` lets that use the processor's own instruction.
+pub simd fn distance(group: Summary, newcomer: Summary) -> Distance {
   (some(ours), some(theirs)) = (group.bounds, newcomer.bounds)
     else return Distance { unshared: 1.0, stretch: F64.infinity(), crowding: 0 }
 

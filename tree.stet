@@ -74,8 +74,9 @@ pub fn Tree.remove(edit self, batch: Batch) {
   if @root.height > 1 and @root.children.size == 1 { @root = take_branch(edit @root.children, 0) }
 }
 
-// Adds each batch below this branch whose own summary admits the key.
-pub fn Branch.search(self, key: [u8], hash: u64, edit found: List<Frozen<Batch>>) {
+// Adds each batch below this branch whose own summary admits the key, and returns how many
+// summaries it tested.
+pub fn Branch.search(self, key: [u8], hash: u64, edit found: List<Frozen<Batch>>) -> ignorable Int {
   claim every batch: Batch {
     copies(found, batch)
       == copies(old found, batch)
@@ -84,9 +85,10 @@ pub fn Branch.search(self, key: [u8], hash: u64, edit found: List<Frozen<Batch>>
 
   if not @summary.admits(key, hash) {
     proof rules_out_all_below(self, key, hash)
-    return
+    return 1
   }
 
+  var tested = 1
   for done, child in @children {
     invariant every batch: Batch {
       copies(found, batch)
@@ -95,10 +97,15 @@ pub fn Branch.search(self, key: [u8], hash: u64, edit found: List<Frozen<Batch>>
     }
 
     match child {
-      :leaf(batch) => if batch.summary.admits(key, hash) { found.push(batch) }
-      :branch(branch) => branch.search(key, hash, edit found)
+      :leaf(batch) => {
+        tested += 1
+        if batch.summary.admits(key, hash) { found.push(batch) }
+      }
+      :branch(branch) => tested += branch.search(key, hash, edit found)
     }
   }
+
+  tested
 }
 
 pub fn Node.summary(self) -> read Summary {
