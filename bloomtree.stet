@@ -11,6 +11,7 @@
 pub module
 
 import ./filter as filters
+import ./report as reports
 import ./summary as summaries
 import ./tree { Batch, Tree, copies }
 
@@ -20,6 +21,8 @@ pub type ShapeError = filters.ShapeError
 pub type Filter = filters.Filter
 pub type Bounds = summaries.Bounds
 pub type Summary = summaries.Summary
+pub type Report = reports.Report
+pub type SaturatedBranch = reports.SaturatedBranch
 
 // The map and the tree share each batch, so its filter is only stored once.
 pub type Index { batches: Map<Text, Frozen<Batch>>, tree: Tree }
@@ -148,6 +151,14 @@ pub fn Index.candidates(self, key: [u8]) -> List<Text> {
 pub fn Index.lookup_cost(self, key: [u8]) -> Int {
   var found = List<Frozen<Batch>>()
   @tree.root.search(key, filters.hash_of(key), edit found)
+}
+
+// Flags each branch and batch whose filter lets through at least this share of the keys that it
+// doesn't hold. The cure is a shape with more bits.
+pub fn Index.report(self, threshold: F64 = 0.5) -> Report {
+  require 0.0 < threshold <= 1.0
+
+  reports.report_on(@tree, threshold)
 }
 
 // Whether the index is as it was before, apart from the batch with this name.

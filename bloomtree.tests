@@ -141,3 +141,14 @@ test "batches that share keys are grouped, even if all have the same bounds" {
   costs = List.filled_by(20, topic => index.lookup_cost("0 of {topic}"))
   expect costs.sum() / costs.size <= 50
 }
+
+test "a report stops flagging the root once the batch that filled it has gone" {
+  var index = birds()
+  index.put("census", List.filled_by(5000, n => "bird {n}"))
+  expect index.report().saturated_branches.map(branch => branch.batches)
+    == [["april", "census", "march"]]
+  expect index.report().saturated_batches == ["census"]
+  expect index.report(threshold: 1.0).saturated_batches == []
+  index.remove("census")
+  expect index.report().saturated_branches == []
+}

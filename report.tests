@@ -1,0 +1,77 @@
+import ./filter { Shape, hash_of }
+import ./helpers { check_branch }
+import ./summary { Summary }
+import ./tree { Batch }
+
+// Builds a tree whose batches have these numbers of keys, and none in common.
+fn tree_of(shape: Shape, sizes: [Size]) -> Tree {
+  var tree = Tree.new(shape)
+  for n, size in sizes {
+    keys = List.filled_by(size, nth => "{n.zero_pad(3)}/{nth}")
+    tree.insert(Frozen.of(Batch { name: "b{n}", summary: Summary.of(shape, keys) }))
+  }
+
+  tree
+}
+
+test "nothing is flagged in an empty or a roomy tree" {
+  report = report_on(tree_of(Shape.for_keys(1000), each([], [10, 10, 10])), 0.5)
+  expect "{report}" == "0 of 1 branch saturated"
+}
+
+test "an oversized batch is flagged with the branches above it, and no others" {
+  report = report_on(tree_of(Shape.for_keys(100), [5000, 1, 1, 1, 1, 1, 1, 1, 1]), 0.5)
+  expect "{report}" == """
+    2 of 3 branches saturated
+      9 batches (b0, b1, b2, ...): 100.0% full, lets through 100.0%
+        3 batches (b0, b1, b2): 100.0% full, lets through 100.0%
+    saturated batches: b0
+    """
+  expect report.height == 2 and report.saturated_branches[1].bounds?.high == "002/0".bytes
+}
+
+test "a filter that's exactly at the threshold is flagged" {
+  tree = tree_of(Shape { bits: 2, hashes: 1 }, [1])
+  expect report_on(tree, 0.5).saturated_batches == ["b0"]
+  expect report_on(tree, 0.5).saturated_branches.size == 1
+  expect report_on(tree, 0.51).saturated_branches.is_empty()
+}
+
+// Lists every branch with its depth, parents first.
+fn all_branches(branch: Branch, depth: Size) -> List<(Size, Branch)> {
+  var all: List<(Size, Branch)> = [(depth, branch)]
+  for child in branch.children {
+    if child is :branch(below) { all.append(all_branches(below, depth + 1)) }
+  }
+
+  all
+}
+
+type Threshold = Int where 1 <= it <= 16
+
+test "it flags just the branches that are at or over the threshold" (
+  sizes: [u8],
+  sixteenths: Threshold,
+) {
+  tree = tree_of(Shape { bits: 128, hashes: 2 }, sizes.map(size => 1 + Int(size) % 40))
+  branches = all_branches(tree.root, 0)
+
+  // A stranger gets through if both of its bits are set, so the rate is the square of the fill.
+  expected = branches.filter(((_, branch)) => {
+    ones = List.filled_by(128, bit => branch.summary.filter.has_bit(bit)).count(is_set => is_set)
+    16 * ones * ones >= sixteenths * 128 * 128
+  })
+
+  report = report_on(tree, F64(sixteenths) / 16.0)
+  expect report.branch_count == branches.size
+  expect report.saturated_branches.map(flagged => (flagged.depth, flagged.batches))
+    == expected.map(((depth, branch)) => (depth, check_branch(branch).sorted()))
+}
+
+test "the rate that's reported is the one that strangers meet" {
+  tree = tree_of(Shape.for_keys(100), List.filled(30, 10))
+  root = report_on(tree, 0.1).saturated_branches[0]
+  strangers = List.filled_by(10_000, n => hash_of("stranger {n}"))
+  measured = F64(strangers.count(hash => tree.root.summary.filter.may_hold(hash))) / 10_000.0
+  expect (measured - root.false_positive_rate).abs() < 0.02 and root.fill > root.false_positive_rate
+}
