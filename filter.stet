@@ -36,7 +36,8 @@ pub fn Shape.for_keys(keys: Count, false_positive_rate: F64 = 0.01) -> Shape fai
   }
 }
 
-// A key is hashed once, however many filters it's tested against.
+// A key is hashed once, however many filters it's tested against. Saved summaries depend on this
+// and on `position`, so neither can change.
 pub fn hash_of(key: [u8]) -> u64 { xxh.xxh64(key) }
 
 // Returns the position of the nth bit that a key with this hash sets.
@@ -58,6 +59,17 @@ pub fn Filter.new(shape: Shape) -> Filter {
   ones.remove(shape.bits - 1)
   Filter { shape, ones }
 }
+
+// Returns the filter that gave these `words`, or none if they have a bit that's outside the shape.
+internal fn Filter.of_words(shape: Shape, take words: List<u64>) -> Filter? {
+  claim if result is some(filter) { filter.shape == shape }
+
+  ones = BitSet.of_words(words)
+  if ones.last() is some(last) and last >= shape.bits { return none }
+  Filter { shape, ones }
+}
+
+internal fn Filter.words(self) -> [u64] { @ones.key() }
 
 pub fn Filter.has_bit(self, bit: Int) -> Bool { @ones.has(bit) }
 

@@ -1,5 +1,7 @@
 // All that's kept of a set of keys: its bounds and its filter.
 
+part summary_bytes
+
 import ./filter { Filter, Shape, hash_of }
 
 // The least and the greatest of some keys, in the order of their bytes.

@@ -1,3 +1,5 @@
+import codec
+
 const shape = Shape { bits: 256, hashes: 3 }
 
 test "a summary may hold every key that was added" (keys: [List<u8>]) {
@@ -27,4 +29,53 @@ test "two summaries combine into the summary of all their keys" (a: [Text], b: [
   expected = Summary.of(shape, a + b)
   expect both.bounds == expected.bounds
   expect every bit in 0..shape.bits { both.filter.has_bit(bit) == expected.filter.has_bit(bit) }
+}
+
+test "a summary reads back as it was saved" (keys: [List<u8>]) {
+  var summary = Summary.new(shape)
+  for key in keys { summary.add(key) }
+  loaded = Summary.from_bytes(shape, summary.to_bytes())
+  expect loaded.bounds == summary.bounds and loaded.filter.words() == summary.filter.words()
+  expect keys.all(key => loaded.may_hold(key))
+}
+
+// If this fails then summaries that users have saved would lose keys, so don't just update it.
+test "a summary that the first version saved still holds its keys" {
+  saved = try codec.from_hex(
+    "83e5445e973df6821b8d8cfd1900010382d0252084456372616e65456865726f6eeb04000000"
+      + "0000000000084000000010000080180000001000000000080000040000695bfba01e06482d"
+  )
+  expect codec.hex(Summary.of(shape, ["crane", "gull", "heron"]).to_bytes()) == codec.hex(saved)
+  expect Summary.from_bytes(shape, saved).may_hold(each("crane", "gull", "heron"))
+}
+
+test "a flipped bit or a short read is refused" {
+  saved = Summary.of(shape, ["crane", "heron"]).to_bytes()
+  for at in 0..saved.size {
+    expect Summary.from_bytes(shape, saved[..at]) fails :damaged
+    for bit in 0..8 {
+      var flipped = copy saved
+      flipped[at] ^= u8(1 << bit)
+      expect Summary.from_bytes(shape, flipped) fails :damaged
+    }
+  }
+}
+
+test "a summary of another shape is refused" {
+  saved = Summary.of(shape, ["crane"]).to_bytes()
+  expect Summary.from_bytes(Shape { bits: 256, hashes: 4 }, saved) fails :wrong_shape(Shape {
+    bits: 256,
+    hashes: 3,
+  })
+}
+
+test "a summary that no keys could give is refused, even with a good checksum" {
+  full = List.filled(4, u64.max_value())
+  forged = each(
+    SavedSummary { shape, bounds: Bounds { low: [2], high: [1] }, words: full },
+    SavedSummary { shape, bounds: Bounds { low: [1], high: [2] }, words: [] },
+    SavedSummary { shape, bounds: Bounds { low: [1], high: [2] }, words: full + [1] },
+  )
+
+  expect Summary.from_bytes(shape, with_checksum(bytes.encode(forged))) fails :damaged
 }
