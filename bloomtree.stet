@@ -77,6 +77,7 @@ pub fn Index.summary(self, name: Str) -> read Summary? {
 // Registers a batch with its keys. It replaces any batch that has the same name.
 pub fn Index.put(edit self, name: Str, keys: [Text]) {
   claim @summary(name) is some(own) and every key in keys { own.may_hold(key) }
+  claim @summary(name) is some(own) and identical(own, Summary.of(@shape(), keys))
   claim @only_differs_in(old self, name)
 
   @register(name, Summary.of(@shape(), keys))

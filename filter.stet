@@ -49,7 +49,7 @@ fn Shape.position(self, hash: u64, nth: Size) -> Size {
 
 pub type Filter { pub readonly shape: Shape, ones: BitSet }
 
-pub fn Filter.new(shape: Shape) -> Filter {
+internal fn Filter.new(shape: Shape) -> Filter {
   claim result.shape == shape
   claim every bit: Int { not result.has_bit(bit) }
 
@@ -74,7 +74,7 @@ internal fn Filter.words(self) -> [u64] { @ones.key() }
 pub fn Filter.has_bit(self, bit: Int) -> Bool { @ones.has(bit) }
 
 // Returns false only if no key with this hash was added.
-pub fn Filter.may_hold(self, hash: u64) -> Bool {
+internal fn Filter.may_hold(self, hash: u64) -> Bool {
   claim result == every nth in 0..@shape.hashes { @has_bit(@shape.position(hash, nth)) }
 
   for nth in 0..@shape.hashes {
@@ -84,7 +84,7 @@ pub fn Filter.may_hold(self, hash: u64) -> Bool {
   true
 }
 
-pub fn Filter.add(edit self, hash: u64) {
+internal fn Filter.add(edit self, hash: u64) {
   claim @shape == old @shape and @may_hold(hash)
   claim every bit: Int {
     if (old self).has_bit(bit) { @has_bit(bit) }
@@ -94,7 +94,7 @@ pub fn Filter.add(edit self, hash: u64) {
 }
 
 // Makes this filter the union of the two.
-pub fn Filter.add_all(edit self, other: Filter) {
+internal fn Filter.add_all(edit self, other: Filter) {
   proved require other.shape == @shape
   claim @shape == old @shape
   claim every bit: Int {
