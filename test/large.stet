@@ -1,0 +1,43 @@
+// Takes an archive of many batches through every call, in a built program.
+import bloomtree { Index, Shape, Summary }
+
+const batch_count = 20_000
+
+// Each batch shares half of its keys with the next.
+fn keys_of(batch: Int) -> List<Text> { List.filled_by(20, nth => key_of(10 * batch + nth)) }
+
+fn key_of(n: Int) -> Text { "order-{n.zero_pad(7)}" }
+
+fn ensure(holds: Bool, rule: Str) {
+  if not holds { panic("it isn't true that {rule}") }
+}
+
+fn main() {
+  var index = Index.new(Shape.for_keys(500))
+  order = List.filled_by(batch_count, n => n * 7919 % batch_count)
+  for batch in order { index.put("{batch}", ["stale"]) }
+  ensure(index.candidates("stale").size == batch_count, "a key in every batch finds them all")
+
+  for batch in order {
+    saved = Summary.of(index.shape(), keys_of(batch)).to_bytes()
+    index.put_summary("{batch}", Summary.from_bytes(index.shape(), saved))
+  }
+
+  ensure(index.lookup_cost("stale") == 1, "replaced keys are gone from the root")
+
+  for batch in 1..batch_count {
+    key = key_of(10 * batch + 5)
+    ensure(
+      index.candidates(key) == ["{batch - 1}", "{batch}"].map(name => "{name}").sorted(),
+      "both holders are found",
+    )
+    ensure(index.lookup_cost(key) <= 200, "a lookup tests under 1% of the summaries")
+  }
+
+  report = index.report()
+  ensure(report.saturated_branches[0].batches.size == batch_count, "the root is flagged")
+  ensure(report.saturated_batches.is_empty(), "no batch is flagged")
+
+  for batch in order { ensure(index.remove("{batch}"), "each batch can be removed") }
+  ensure(index.size() == 0 and index.report().branch_count == 1, "nothing is left")
+}
