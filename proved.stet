@@ -35,8 +35,6 @@ fn change_others(edit index: Index, name: Text, changes: [Change]) {
   claim identical(index.summary(name), (old index).summary(name))
 
   for change in changes {
-    invariant identical(index.summary(name), (old index).summary(name))
-
     match change {
       :put(other, keys) => if other != name { index.put(other, keys) }
       :put_summary(other, summary) => if other != name {

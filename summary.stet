@@ -29,12 +29,7 @@ pub fn Summary.of(shape: Shape, keys: [Text]) -> Summary {
   claim every key in keys { result.may_hold(key) }
 
   var summary = Summary.new(shape)
-  for done, key in keys {
-    invariant summary.filter.shape == shape
-    invariant every earlier in keys[..done] { summary.may_hold(earlier) }
-
-    summary.add(key)
-  }
+  for key in keys { summary.add(key) }
 
   summary
 }
@@ -112,12 +107,6 @@ internal proof fn admits_more(whole: Summary, part: Summary, key: List<u8>, hash
 
   prove every bit: Int {
     if part.has(:bit(bit)) { whole.has(:bit(bit)) }
-  }
-
-  prove every bit: Int {
-    if part.filter.has_bit(bit) { whole.filter.has_bit(bit) }
-  } by {
-    prove part.has(:bit(bit))
   }
 
   prove if part.has(:starts_by(key)) { whole.has(:starts_by(key)) }

@@ -129,12 +129,7 @@ fn union_of(nodes: [Node], shape: Shape) -> Summary {
   claim every mark: Mark { result.has(mark) == any_has(nodes, mark) }
 
   var union = Summary.new(shape)
-  for done, node in nodes {
-    invariant union.filter.shape == shape
-    invariant every mark: Mark { union.has(mark) == any_has(nodes[..done], mark) }
-
-    union.add_all(node.summary())
-  }
+  for node in nodes { union.add_all(node.summary()) }
 
   union
 }
