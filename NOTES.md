@@ -6,6 +6,8 @@
   near their bounds are.
 - **How saturated is too saturated?** Here a branch is flagged once its filter lets through half of
   the keys that it doesn't hold. The caller can choose another share.
+- **Should the index be saved?** The spec doesn't ask for it. The package touches no files, but a
+  summary can be turned into bytes and back, so an index can be rebuilt without the keys.
 
 ## Rules that must always hold
 1. A batch that holds my key is always among the candidates.
@@ -16,3 +18,14 @@
    removed or replaced never comes back.
 5. The tree stays balanced, in whatever order batches come and go.
 6. The report flags every branch that's too saturated, and no other.
+
+## Other rules that a user would notice
+- A batch with no keys is registered, but is never a candidate and isn't in the tree or the report.
+- A name or a key may be empty. Both are compared byte by byte, with no folding of case or accents.
+- The bounds are two real keys of each batch, so they can be read from the index and from a saved
+  summary.
+- A branch is flagged for its filter alone, even if its bounds still rule most keys out.
+- How batches are grouped, and so the report and `lookup_cost`, depends on the order of the changes.
+  The candidates don't.
+- A key's hash is fixed and isn't secret, so saved summaries stay valid. Someone who chooses keys can
+  cause false candidates, but can't hide a batch.

@@ -1,3 +1,97 @@
 # bloomtree
-A tree of Bloom filters and key bounds over many batches, which narrows a lookup to the few worth
-opening without storing their keys.
+A Stet package that tells you which of thousands of batches might hold a key, so that you only open
+those. It keeps each batch's least and greatest key and a Bloom filter, and none of its other keys.
+Similar batches are grouped under combined filters in a balanced tree, so a lookup skips most of them.
+
+Add it to your project with `stet add PATH/TO/bloomtree archive/bloomtree`, and then:
+
+```stet
+import archive/bloomtree { Index, Shape, Summary }
+
+fn main() {
+  var index = Index.new(Shape.for_keys(10_000))
+  index.put("march", ["gull", "heron"])
+  index.put("april", ["heron", "tern"])
+  Console.print("{index.candidates("heron")}")  // ["april", "march"]
+
+  index.put("march", ["wren"])  // This replaces the batch.
+  index.remove("april")
+  Console.print("{index.candidates("heron")}")  // []
+
+  // Keys can also be any bytes, added one at a time.
+  var summary = Summary.new(index.shape())
+  summary.add([0xca, 0xfe])
+
+  // Store a summary beside its batch, and you can rebuild the index without reading any keys.
+  saved = summary.to_bytes()
+  index.put_summary("may", Summary.from_bytes(index.shape(), saved))
+  Console.print("{index.candidates([0xca, 0xfe])}")  // ["may"]
+
+  Console.print("{index.report()}")  // 0 of 1 branch saturated
+}
+```
+
+A candidate may turn out not to have the key, so open it to make sure. demo/main.stet does that for
+an archive of 1,000 batches. Build it with `stet build demo/main.stet -o tmp/demo`, and run `tmp/demo`.
+
+| Call | What it does |
+|-|-|
+| `Index.new(shape)` | Makes an empty index, all of whose filters have this shape. |
+| `put(name, keys)` | Registers a batch, in place of any that has this name. |
+| `put_summary(name, summary)` | Does the same with a summary. It fails if that has another shape. |
+| `remove(name)` | Removes a batch, and says whether there was one. |
+| `candidates(key)` | Returns the names of the batches that might hold the key, sorted. |
+| `report(threshold = 0.5)` | Flags each branch and batch whose filter lets through at least this share of the keys that it doesn't hold. Print it, or read its fields. |
+| `lookup_cost(key)` | Returns how many summaries a lookup of the key tests. |
+| `summary(name)`, `names()`, `size()`, `shape()` | Say what's registered. |
+
+## Choosing a shape
+`Shape.for_keys(n, false_positive_rate = 0.01)` sizes a filter for n different keys, which at that
+rate takes 1.2 bytes a key. You can also write `Shape { bits, hashes }`.
+
+A branch's filter has the same shape as a batch's, and holds all the keys below it. So unless the
+bounds tell your batches apart, **choose n to be 10 to 50 times a batch's keys.** The index takes about
+1.3 filters of memory for each batch. It's normal for the report to flag the top of a large tree. If it
+flags the lowest branches then lookups are testing most batches, and if it flags batches then you're
+opening them for nothing. Either way, build a new index with more bits.
+
+Keys are ordered by their bytes, so write numbers with leading zeros or in big-endian form, and the
+bounds will rule more out.
+
+## Speed
+bench/main.stet registers 5,000 batches of 2,000 keys in a random order, with filters of 60 KB. On one
+core it measured these times, in 380 MB. Calling `may_hold` on every summary took 110 to 650 µs a key.
+
+| The batches have | Summaries tested | Lookup | Put | Removal |
+|-|-:|-:|-:|-:|
+| A range of keys each | 29 | 2 µs | 230 µs | 140 µs |
+| Keys from one of 250 topics | 137 | 30 µs | 320 µs | 150 µs |
+| Nothing in common | 260 | 45 µs | 300 µs | 140 µs |
+
+A batch that's removed or replaced is found by looking up its least key, so that takes longer if
+thousands of batches have the same one.
+
+## What's proved
+These hold for all keys and shapes, after any series of calls. They're about calls that return.
+- A batch that was registered with a key is among that key's candidates, whatever is then done to
+  other batches.
+- The candidates are exactly the batches whose own summaries let the key through, sorted, and none is
+  named twice.
+- Each branch's filter is the union of its children's, and its bounds are the narrowest around theirs.
+- Registering, replacing or removing a batch leaves every other as it was. A replaced batch has just
+  its new summary, and a removed one isn't a candidate until it's registered again.
+- The tree is balanced. All its batches are at the same depth, each branch has at most 8 children, and
+  each but the root has at least 3.
+
+## What's only tested
+- That a batch's own summary rules keys out: its bounds are its least and greatest keys, and its
+  filter has the false positive rate that it was sized for.
+- That similar batches end up together, and so how much of the tree a lookup skips.
+- The report, `lookup_cost`, `names` and `size`.
+- That a saved summary reads back the same, and that a damaged one is refused. The checksum is for
+  accidents, and won't stop a forgery.
+- That no call panics. The tests compare the index with a map of every batch's keys, through thousands
+  of changes, and test/large.stet does 20,000 batches.
+
+Two mistakes of a caller's are checked at run time, and panic: a report's threshold that isn't above 0
+and at most 1, and `Summary.add_all` with a summary of another shape.
