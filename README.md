@@ -3,10 +3,10 @@ A Stet package that tells you which of thousands of batches might hold a key, so
 those. It keeps each batch's least and greatest key and a Bloom filter, and none of its other keys.
 Similar batches are grouped under combined filters in a balanced tree, so a lookup skips most of them.
 
-Add it to your project with `stet add PATH/TO/bloomtree archive/bloomtree`, and then:
+Add it to your project with `stet add PATH/TO/bloomtree local/bloomtree`, and then:
 
 ```stet
-import archive/bloomtree { Index, Shape, Summary }
+import local/bloomtree { Index, Shape, Summary }
 
 fn main() {
   var index = Index.new(Shape.for_keys(10_000))
