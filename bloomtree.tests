@@ -49,6 +49,28 @@ test "a summary of another shape is refused, and the old batch stays" {
   expect index.candidates("gull") == ["march"]
 }
 
+test "a refusal says which shape is the index's, and which is the summary's" {
+  var index = Index.new(Shape { bits: 64, hashes: 2 })
+  summary = Summary.new(Shape { bits: 128, hashes: 3 })
+  expect index.put_summary("march", summary) fails WrongShape {
+    expected: Shape { bits: 64, hashes: 2 },
+    given: Shape { bits: 128, hashes: 3 },
+  }
+
+  expect "{WrongShape { expected: index.shape(), given: summary.filter.shape }}"
+    == "the summary has 128 bits and 3 hashes, but the index has 64 and 2"
+}
+
+test "a lookup's cost counts each branch and each batch that it tests" {
+  expect birds().lookup_cost("wren") == 1  // The root rules it out.
+  expect birds().lookup_cost(each("gull", "heron")) == 3
+
+  // This makes a root over two branches, of three batches and of six.
+  var index = Index.new(Shape.for_keys(1000))
+  for key in ["a1", "a2", "a3", "z1", "z2", "z3", "z4", "z5", "z6"] { index.put(key, [key]) }
+  expect index.lookup_cost("a2") == 1 + 2 + 3 and index.lookup_cost("z2") == 1 + 2 + 6
+}
+
 test "a copy of an index doesn't change with it" {
   var index = birds()
   before = copy index

@@ -37,6 +37,19 @@ test "a filter that's exactly at the threshold is flagged" {
   expect report_on(tree, 0.51).saturated_branches.is_empty()
 }
 
+test "a flagged branch says how full it is, and how much it lets through" {
+  tree = tree_of(Shape { bits: 8, hashes: 2 }, [1])
+  expect tree.root.summary.filter.bits_set() == 2
+  root = report_on(tree, 0.05).saturated_branches[0]
+  expect root.fill == 0.25 and root.false_positive_rate == 0.0625
+  expect "{root}" == "1 batch (b0): 25.0% full, lets through 6.3%"
+}
+
+test "saturated batches are sorted by name, and not by their place in the tree" {
+  report = report_on(tree_of(Shape { bits: 1, hashes: 1 }, List.filled(12, 1)), 0.5)
+  expect report.saturated_batches.join(" ") == "b0 b1 b10 b11 b2 b3 b4 b5 b6 b7 b8 b9"
+}
+
 // Lists every branch with its depth, parents first.
 fn all_branches(branch: Branch, depth: Size) -> List<(Size, Branch)> {
   var all: List<(Size, Branch)> = [(depth, branch)]

@@ -58,6 +58,25 @@ test "removing a batch clears only the bits that no other batch has" {
   expect names_found(tree, "gull") == ["second"] and not tree.root.summary.may_hold("tern")
 }
 
+fn branch_of(names: [Text]) -> Node {
+  :branch(Branch.over(names.map(name => Node.leaf(batch_of(name, [name]))), shape, 1))
+}
+
+test "a branch that's too small merges with the sibling that it's most like, wherever that is" {
+  var siblings: List<Node> = [branch_of(["a1", "a2", "a3"]), branch_of(["z1", "z2", "z3"])]
+  siblings.insert(each(0..=2), branch_of(["m1", "m2", "m3"]))
+  siblings.insert(each(0..=3), branch_of(["m4", "m5", "m6"]))
+  var tree = Tree { root: Branch.over(siblings, shape, 2) }
+  tree.remove(batch_of("m6", ["m6"]).value)
+
+  groups = tree.root.children.map(child => {
+    :branch(branch) = child else panic("the root's children are branches")
+    check_branch(branch).sorted().join(" ")
+  })
+
+  expect groups.sorted() == ["a1 a2 a3", "m1 m2 m3 m4 m5", "z1 z2 z3"]
+}
+
 test "the tree stays balanced as it shrinks to nothing, in any order" {
   // With a step of 0, every batch has the same key, so only its name tells it apart.
   (key_step, removal_step) = (each(1, 377, 0), each(0, 1, 7))
