@@ -41,10 +41,15 @@ pub fn Shape.for_keys(keys: Count, false_positive_rate: F64 = 0.01) -> Shape fai
 pub fn hash_of(key: [u8]) -> u64 { xxh.xxh64(key) }
 
 // Returns the position of the nth bit that a key with this hash sets.
-fn Shape.position(self, hash: u64, nth: Size) -> Size {
+internal fn Shape.position(self, hash: u64, nth: Size) -> Size {
   claim result < @bits
 
   Size(splitmix.mix(hash +% u64(nth) *% splitmix.increment).mul_high(u64(@bits)))
+}
+
+// Whether a key with this hash sets this bit.
+internal spec fn Shape.sets(self, hash: u64, bit: Int) -> Bool {
+  any nth in 0..@hashes { @position(hash, nth) == bit }
 }
 
 pub type Filter { pub readonly shape: Shape, ones: BitSet }
@@ -87,7 +92,7 @@ internal fn Filter.may_hold(self, hash: u64) -> Bool {
 internal fn Filter.add(edit self, hash: u64) {
   claim @shape == old @shape and @may_hold(hash)
   claim every bit: Int {
-    if (old self).has_bit(bit) { @has_bit(bit) }
+    @has_bit(bit) == ((old self).has_bit(bit) or @shape.sets(hash, bit))
   }
 
   for nth in 0..@shape.hashes { @ones.add(@shape.position(hash, nth)) }

@@ -1,7 +1,8 @@
 // The spec's rules, stated about the package as a whole. This file is only here for its proofs, and
 // the package's users can't import it.
 
-import ./bloomtree { Index, Summary }
+import ./bloomtree { Index, Shape, Summary }
+import ./filter { hash_of }
 import ./tree { Branch }
 
 pub type Change = put(Text, List<Text>) | put_summary(Text, Summary) | remove(Text)
@@ -52,4 +53,58 @@ pub proof fn filter_is_the_union(parent: Branch, bit: Int) {
 
   prove parent.summary.has(:bit(bit))
     == any child in parent.children { child.summary().has(:bit(bit)) }
+}
+
+// A batch's bounds are no wider than its keys: they're the least of them and the greatest.
+pub proof fn bounds_are_real_keys(shape: Shape, keys: [Text]) {
+  spec summary = Summary.of(shape, keys)
+
+  claim (summary.bounds is none) == keys.is_empty()
+  claim if summary.bounds is some(bounds) {
+    (every key in keys { bounds.low <= key.bytes <= bounds.high })
+      and (any key in keys { key.bytes == bounds.low })
+      and (any key in keys { key.bytes == bounds.high })
+  }
+
+  if summary.bounds is some(bounds) {
+    prove summary.has(:starts_by(bounds.low)) and summary.has(:reaches(bounds.high))
+    prove every key in keys {
+      summary.has(:starts_by(key.bytes)) and summary.has(:reaches(key.bytes))
+    }
+  }
+}
+
+// A batch's summary rules a key out if that would set a bit which none of its own keys do.
+pub proof fn stranger_is_ruled_out(shape: Shape, keys: [Text], stranger: [u8], bit: Int) {
+  require shape.sets(hash_of(stranger), bit)
+  require every key in keys { not shape.sets(hash_of(key), bit) }
+  claim not Summary.of(shape, keys).may_hold(stranger)
+
+  prove not Summary.of(shape, keys).has(:bit(bit))
+}
+
+// A filter can't fill up faster than its shape says.
+pub proof fn few_keys_set_few_bits(shape: Shape, keys: [Text]) {
+  claim if Summary.of(shape, keys) returns summary {
+    range_list(0, shape.bits).count(bit => summary.filter.has_bit(bit)) <= shape.hashes * keys.size
+  }
+
+  if Summary.of(shape, keys) returns summary {
+    ones = range_list(0, shape.bits).filter(bit => summary.filter.has_bit(bit))
+    prove every bit in ones { summary.has(:bit(bit)) }
+    pigeonhole(ones, bit => bit, all_positions(shape, keys))
+  }
+}
+
+spec fn all_positions(shape: Shape, keys: [Text]) -> [Int] {
+  claim result.size == shape.hashes * keys.size
+  claim every key in keys {
+    every bit: Int {
+      if shape.sets(hash_of(key), bit) { result.has(bit) }
+    }
+  }
+
+  last = keys.last() else return []
+  all_positions(shape, keys[..keys.size - 1])
+    + range_list(0, shape.hashes).map(nth => shape.position(hash_of(last), nth))
 }

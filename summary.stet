@@ -27,6 +27,9 @@ pub fn Summary.new(shape: Shape) -> Summary {
 pub fn Summary.of(shape: Shape, keys: [Text]) -> Summary {
   claim result.filter.shape == shape
   claim every key in keys { result.may_hold(key) }
+  claim every mark: Mark {
+    result.has(mark) == any key in keys { leaves(shape, key, mark) }
+  }
 
   var summary = Summary.new(shape)
   for key in keys { summary.add(key) }
@@ -38,6 +41,10 @@ pub fn Summary.add(edit self, key: [u8]) {
   claim @filter.shape == old @filter.shape and @may_hold(key)
   claim every other: List<u8> {
     if (old self).may_hold(other) { @may_hold(other) }
+  }
+
+  claim every mark: Mark {
+    @has(mark) == ((old self).has(mark) or leaves(@filter.shape, key, mark))
   }
 
   widen(edit @bounds, key, key)
@@ -89,6 +96,15 @@ internal spec fn Summary.has(self, mark: Mark) -> Bool {
     :bit(bit) => @filter.has_bit(bit)
     :starts_by(key) => starts_by(@bounds, key)
     :reaches(key) => reaches(@bounds, key)
+  }
+}
+
+// Whether adding a key leaves this mark on a summary.
+internal spec fn leaves(shape: Shape, key: [u8], mark: Mark) -> Bool {
+  match mark {
+    :bit(bit) => shape.sets(hash_of(key), bit)
+    :starts_by(other) => key <= other
+    :reaches(other) => other <= key
   }
 }
 
