@@ -95,7 +95,7 @@ fn expect_agrees(index: Index, model: Model, keys: [Text]) {
 }
 
 type Few = Int where 0 <= it < 24
-type Step = put(Few, List<Few>) | remove(Few)
+type Step = put(Few, List<Few>) | reload(Few) | remove(Few)
 
 test "it agrees with a map of every batch's keys" (steps: [Step], bits: Few) {
   var index = Index.new(Shape { bits: 1 + 4 * bits, hashes: 2 }), model = Model()
@@ -104,6 +104,9 @@ test "it agrees with a map of every batch's keys" (steps: [Step], bits: Few) {
       :put(name, keys) => {
         model["{name}"] = keys.map(key => "{key}")
         index.put("{name}", model["{name}"])
+      }
+      :reload(name) => if index.summary("{name}") is some(own) {
+        index.put_summary("{name}", Summary.from_bytes(index.shape(), own.to_bytes()))
       }
       :remove(name) => expect index.remove("{name}") == (model.swap_remove("{name}") is not none)
     }

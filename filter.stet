@@ -53,6 +53,10 @@ internal spec fn Shape.sets(self, hash: u64, bit: Int) -> Bool {
 }
 
 pub type Filter { pub readonly shape: Shape, ones: BitSet }
+  // No bit is outside the shape, so `of_words` takes any filter's words back.
+  claim every bit: Int {
+    if @ones.has(bit) { bit < @shape.bits }
+  }
 
 internal fn Filter.new(shape: Shape) -> Filter {
   claim result.shape == shape
@@ -70,11 +74,16 @@ internal fn Filter.of_words(shape: Shape, take words: List<u64>) -> Filter? {
   claim if result is some(filter) { filter.shape == shape }
 
   ones = BitSet.of_words(words)
-  if ones.last() is some(last) and last >= shape.bits { return none }
+  if ones.first_from(shape.bits) is not none { return none }
   Filter { shape, ones }
 }
 
 internal fn Filter.words(self) -> [u64] { @ones.key() }
+
+internal proof fn words_read_back(filter: Filter) {
+  claim Filter.of_words(filter.shape, filter.words()) is some(loaded)
+    and every bit: Int { loaded.has_bit(bit) == filter.has_bit(bit) }
+}
 
 pub fn Filter.has_bit(self, bit: Int) -> Bool { @ones.has(bit) }
 

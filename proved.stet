@@ -3,6 +3,7 @@
 
 import ./bloomtree { Index, Shape, Summary }
 import ./filter { hash_of }
+import ./summary { reads_back }
 import ./tree { Branch }
 
 pub type Change = put(Text, List<Text>) | put_summary(Text, Summary) | remove(Text)
@@ -21,6 +22,34 @@ pub fn holder_is_found(
   index.put(name, keys)
   change_others(edit index, name, later)
   index.candidates(keys[at]).has(name)
+}
+
+// The same is true if its summary was built a key at a time, saved and read back.
+pub fn saved_holder_is_found(
+  edit index: Index,
+  name: Text,
+  keys: [List<u8>],
+  at: Size,
+  later: [Change],
+) -> Bool {
+  require at < keys.size
+  claim succeeds and result
+
+  var summary = Summary.new(index.shape())
+  for key in keys { summary.add(key) }
+
+  proof reads_back(summary)
+  index.put_summary(name, Summary.from_bytes(index.shape(), summary.to_bytes()))
+  change_others(edit index, name, later)
+  index.candidates(keys[at]).has(name)
+}
+
+// Saving any summary and reading it back doesn't change which keys it lets through.
+pub proof fn saving_changes_no_answer(summary: Summary, key: [u8]) {
+  claim Summary.from_bytes(summary.filter.shape, summary.to_bytes()).may_hold(key)
+    == summary.may_hold(key)
+
+  reads_back(summary)
 }
 
 // A batch that was removed is never a candidate, whatever is then done to other batches.

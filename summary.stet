@@ -2,7 +2,7 @@
 
 part summary_bytes
 
-import ./filter { Filter, Shape, hash_of }
+import ./filter { Filter, Shape, hash_of, words_read_back }
 
 // The least and the greatest of some keys, in the order of their bytes.
 pub data Bounds { low: List<u8>, high: List<u8> }

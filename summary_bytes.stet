@@ -54,3 +54,13 @@ pub fn Summary.from_bytes(shape: Shape, input: [u8]) -> Summary fails LoadError 
 
   Summary { bounds: saved.bounds, filter }
 }
+
+// What `to_bytes` wrote is never refused, and has the same bounds and bits when it's read back.
+internal proof fn reads_back(summary: Summary) {
+  spec loaded = Summary.from_bytes(summary.filter.shape, summary.to_bytes())
+
+  claim loaded.bounds == summary.bounds
+    and every bit: Int { loaded.filter.has_bit(bit) == summary.filter.has_bit(bit) }
+
+  words_read_back(summary.filter)
+}
