@@ -13,7 +13,7 @@ pub module
 import ./filter as filters
 import ./report as reports
 import ./summary as summaries
-import ./tree { Batch, Tree, copies }
+import ./tree { Batch, Tree, batches_in, copies, count_is_in_list }
 
 pub type Count = filters.Count
 pub type Shape = filters.Shape
@@ -159,7 +159,15 @@ pub fn Index.lookup_cost(self, key: [u8]) -> Int {
 // doesn't hold. The cure is a shape with more bits.
 pub fn Index.report(self, threshold: F64 = 0.5) -> Report {
   require 0.0 < threshold <= 1.0
+  claim reports.is_true_report(result, @tree, threshold)
+  claim every name: Text {
+    result.saturated_batches.has(name)
+      == (@summary(name) is some(own)
+        and own.bounds is not none
+        and reports.is_saturated(own.filter, threshold))
+  }
 
+  proof lists_what_is_registered(self)
   reports.report_on(@tree, threshold)
 }
 
@@ -176,4 +184,22 @@ proof fn named_once_per_copy(found: [Frozen<Batch>], batch: Batch) {
   }
 
   claim found.map(each => each.name).count_of(batch.name) == copies(found, batch)
+}
+
+// The batches at the tree's leaves are the registered ones that have keys.
+proof fn lists_what_is_registered(index: Index) {
+  spec listed = batches_in(index.tree.root.children)
+
+  claim every batch in listed { belongs_in_tree(index.batches, batch) }
+  claim every _, batch in index.batches {
+    if batch.summary.bounds is not none {
+      any each in listed { identical(each, batch.value) }
+    }
+  }
+
+  prove every batch: Batch {
+    index.tree.count(batch) == listed.count(each => identical(each, batch))
+  } by {
+    count_is_in_list(index.tree.root.children, batch)
+  }
 }

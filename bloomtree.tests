@@ -1,5 +1,5 @@
 import random
-import ./helpers { check_tree }
+import ./helpers { check_report, check_tree }
 
 fn birds() -> Index {
   var index = Index.new(Shape.for_keys(1000))
@@ -85,6 +85,7 @@ fn expect_agrees(index: Index, model: Model, keys: [Text]) {
   names = model.keys().sorted()
   expect index.names() == names and index.size() == names.size
   expect check_tree(index.tree) == names.filter(name => not model[name].is_empty())
+  for sixteenths in [1, 4, 8, 16] { check_report(index.tree, sixteenths) }
 
   own = names.map(name => (name, Summary.of(index.shape(), model[name])))
   for key in keys {

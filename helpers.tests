@@ -1,3 +1,5 @@
+import ./filter { Filter }
+import ./report { report_on }
 import ./tree { Branch, Tree }
 
 // Checks the rules of a whole tree, and returns the names of its batches, sorted.
@@ -31,4 +33,53 @@ pub fn check_branch(branch: Branch) -> List<Text> {
   }
 
   names
+}
+
+// Checks all of the report on a tree whose filters have two hashes, at a threshold in sixteenths.
+pub fn check_report(tree: Tree, sixteenths: Int) {
+  report = report_on(tree, F64(sixteenths) / 16.0)
+  branches = all_branches(tree.root, 0)
+  expect report.branch_count == branches.size
+  expect report.height == 1 + (branches.map(((depth, _)) => depth).max() else 0)
+
+  expected = branches.filter(((_, branch)) => is_too_full(branch.summary.filter, sixteenths))
+  expect report.saturated_branches.map(flagged => (flagged.depth, flagged.batches))
+    == expected.map(((depth, branch)) => (depth, check_branch(branch).sorted()))
+
+  for at, (_, branch) in expected {
+    flagged = report.saturated_branches[at]
+    fill = F64(count_ones(branch.summary.filter)) / F64(tree.shape().bits)
+    expect flagged.fill == fill and (flagged.false_positive_rate - fill * fill).abs() < 1e-15
+    expect flagged.bounds == branch.summary.bounds
+  }
+
+  var names = List<Text>()
+  for (_, branch) in branches {
+    for child in branch.children {
+      if child is :leaf(batch) and is_too_full(batch.summary.filter, sixteenths) {
+        names.push(batch.name)
+      }
+    }
+  }
+
+  expect report.saturated_batches == names.sorted()
+}
+
+// A stranger gets through if both of its bits are set, so the rate is the square of the fill.
+fn is_too_full(filter: Filter, sixteenths: Int) -> Bool {
+  16 * count_ones(filter).pow(2) >= sixteenths * filter.shape.bits.pow(2)
+}
+
+fn count_ones(filter: Filter) -> Int {
+  List.filled_by(filter.shape.bits, bit => filter.has_bit(bit)).count(is_set => is_set)
+}
+
+// Lists every branch with its depth, parents first.
+fn all_branches(branch: Branch, depth: Size) -> List<(Size, Branch)> {
+  var all: List<(Size, Branch)> = [(depth, branch)]
+  for child in branch.children {
+    if child is :branch(below) { all.append(all_branches(below, depth + 1)) }
+  }
+
+  all
 }

@@ -1,7 +1,8 @@
 // Finds the parts of a tree whose filters are too full to rule much out.
 
+import ./filter { Filter }
 import ./summary { Bounds }
-import ./tree { Branch, Tree }
+import ./tree { Batch, Branch, Node, Tree, batches_in }
 
 pub data Report {
   // How many branches there are in all, and on the way from the root to each batch.
@@ -47,6 +48,13 @@ SaturatedBranch is Shown {
 fn percent(share: F64) -> Text { "{(100.0 * share).to_fixed(1)}%" }
 
 pub fn report_on(tree: Tree, threshold: F64) -> Report {
+  claim is_true_report(result, tree, threshold)
+  claim every name: Text {
+    result.saturated_batches.has(name) == any batch in batches_in(tree.root.children) {
+      batch.name == name and is_saturated(batch.summary.filter, threshold)
+    }
+  }
+
   var report = Report {
     branch_count: 0,
     height: tree.root.height,
@@ -60,6 +68,8 @@ pub fn report_on(tree: Tree, threshold: F64) -> Report {
 }
 
 fn Report.add(edit self, branch: Branch, depth: Size, threshold: F64) {
+  claim @gained(old self, branches_from(branch, depth), batches_in(branch.children), threshold)
+
   @branch_count += 1
   filter = branch.summary.filter
   false_positive_rate = filter.false_positive_rate()
@@ -76,7 +86,14 @@ fn Report.add(edit self, branch: Branch, depth: Size, threshold: F64) {
     })
   }
 
-  for child in branch.children {
+  for done, child in branch.children {
+    invariant @gained(
+      old self,
+      [Placed { depth, branch }] + branches_in(branch.children[..done], depth + 1),
+      batches_in(branch.children[..done]),
+      threshold,
+    )
+
     match child {
       :leaf(batch) => if batch.summary.filter.false_positive_rate() >= threshold {
         @saturated_batches.push(batch.name)
@@ -87,10 +104,94 @@ fn Report.add(edit self, branch: Branch, depth: Size, threshold: F64) {
 }
 
 fn add_names(branch: Branch, edit names: List<Text>) {
+  claim names == old names + names_of(batches_in(branch.children))
+
   for child in branch.children {
     match child {
       :leaf(batch) => names.push(batch.name)
       :branch(below) => add_names(below, edit names)
     }
   }
+}
+
+// The claims are written in terms of these definitions.
+
+// Whether a report flags each of a tree's saturated branches and batches once, and nothing else.
+pub spec fn is_true_report(report: Report, tree: Tree, threshold: F64) -> Bool {
+  branches = branches_from(tree.root, 0)
+  report.height == tree.root.height
+    and report.branch_count == branches.size
+    and describe(report.saturated_branches, saturated(branches, threshold))
+    and is_sorting_of(
+      report.saturated_batches,
+      saturated_names(batches_in(tree.root.children), threshold),
+    )
+}
+
+// Whether a report is an earlier one with these branches and batches added.
+spec fn Report.gained(
+  self,
+  before: Report,
+  branches: [Placed],
+  batches: [Batch],
+  threshold: F64,
+) -> Bool {
+  kept = before.saturated_branches.size
+  @height == before.height
+    and @branch_count == before.branch_count + branches.size
+    and @saturated_batches == before.saturated_batches + saturated_names(batches, threshold)
+    and kept <= @saturated_branches.size
+    and identical(@saturated_branches[..kept], before.saturated_branches[..])
+    and describe(@saturated_branches[kept..], saturated(branches, threshold))
+}
+
+pub spec fn is_saturated(filter: Filter, threshold: F64) -> Bool {
+  opaque
+  filter.false_positive_rate() >= threshold
+}
+
+spec data Placed { depth: Int, branch: Branch }
+
+// A branch and all those below it, parents first.
+spec fn branches_from(branch: Branch, depth: Int) -> [Placed] {
+  [Placed { depth, branch }] + branch.children.flat_map(child => branches_of(child, depth + 1))
+}
+
+spec fn branches_in(nodes: [Node], depth: Int) -> [Placed] {
+  nodes.flat_map(node => branches_of(node, depth))
+}
+
+spec fn branches_of(node: Node, depth: Int) -> [Placed] {
+  match node {
+    :leaf(_) => []
+    :branch(branch) => branches_from(branch, depth)
+  }
+}
+
+spec fn saturated(branches: [Placed], threshold: F64) -> [Placed] {
+  branches.filter(each => is_saturated(each.branch.summary.filter, threshold))
+}
+
+spec fn describe(flagged: [SaturatedBranch], branches: [Placed]) -> Bool {
+  flagged.size == branches.size
+    and every at in 0..flagged.size { describes(flagged[at], branches[at]) }
+}
+
+spec fn describes(flagged: SaturatedBranch, placed: Placed) -> Bool {
+  summary = placed.branch.summary
+  flagged.depth == placed.depth
+    and identical(flagged.fill, summary.filter.fill())
+    and identical(flagged.false_positive_rate, summary.filter.false_positive_rate())
+    and flagged.bounds == summary.bounds
+    and is_sorting_of(flagged.batches, names_of(batches_in(placed.branch.children)))
+}
+
+spec fn is_sorting_of(sorted: [Text], names: [Text]) -> Bool {
+  is_permutation(sorted, names) and every at in 1..sorted.size { sorted[at - 1] <= sorted[at] }
+}
+
+spec fn names_of(batches: [Batch]) -> [Text] { batches.map(batch => batch.name) }
+
+spec fn saturated_names(batches: [Batch], threshold: F64) -> [Text] {
+  names_of(batches.filter(batch => is_saturated(batch.summary.filter, threshold)))
 }

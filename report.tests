@@ -1,5 +1,5 @@
 import ./filter { Shape, hash_of }
-import ./helpers { check_branch }
+import ./helpers { check_report }
 import ./summary { Summary }
 import ./tree { Batch }
 
@@ -50,16 +50,6 @@ test "saturated batches are sorted by name, and not by their place in the tree" 
   expect report.saturated_batches.join(" ") == "b0 b1 b10 b11 b2 b3 b4 b5 b6 b7 b8 b9"
 }
 
-// Lists every branch with its depth, parents first.
-fn all_branches(branch: Branch, depth: Size) -> List<(Size, Branch)> {
-  var all: List<(Size, Branch)> = [(depth, branch)]
-  for child in branch.children {
-    if child is :branch(below) { all.append(all_branches(below, depth + 1)) }
-  }
-
-  all
-}
-
 type Threshold = Int where 1 <= it <= 16
 
 test "it flags just the branches that are at or over the threshold" (
@@ -67,18 +57,7 @@ test "it flags just the branches that are at or over the threshold" (
   sixteenths: Threshold,
 ) {
   tree = tree_of(Shape { bits: 128, hashes: 2 }, sizes.map(size => 1 + Int(size) % 40))
-  branches = all_branches(tree.root, 0)
-
-  // A stranger gets through if both of its bits are set, so the rate is the square of the fill.
-  expected = branches.filter(((_, branch)) => {
-    ones = List.filled_by(128, bit => branch.summary.filter.has_bit(bit)).count(is_set => is_set)
-    16 * ones * ones >= sixteenths * 128 * 128
-  })
-
-  report = report_on(tree, F64(sixteenths) / 16.0)
-  expect report.branch_count == branches.size
-  expect report.saturated_branches.map(flagged => (flagged.depth, flagged.batches))
-    == expected.map(((depth, branch)) => (depth, check_branch(branch).sorted()))
+  check_report(tree, sixteenths)
 }
 
 test "the rate that's reported is the one that strangers meet" {

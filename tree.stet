@@ -321,6 +321,16 @@ spec fn Node.count(self, batch: Batch) -> Int {
   }
 }
 
+// All the batches that are in or below these nodes.
+pub spec fn batches_in(nodes: [Node]) -> [Batch] { nodes.flat_map(node => node.batches()) }
+
+pub spec fn Node.batches(self) -> [Batch] {
+  match self {
+    :leaf(own) => [own.value]
+    :branch(branch) => branch.children.flat_map(child => child.batches())
+  }
+}
+
 pub spec fn copies(batches: [Frozen<Batch>], batch: Batch) -> Int {
   batches.sum(each => one_if_same(each.value, batch))
 }
@@ -368,5 +378,15 @@ proof fn admits_what_is_below(branch: Branch, batch: Batch, key: List<u8>, hash:
   if branch.children.first_where(child => child.count(batch) > 0) is some(child) {
     if child is :branch(below) { admits_what_is_below(below, batch, key, hash) }
     admits_more(branch.summary, child.summary(), key, hash)
+  }
+}
+
+// Counting a batch down the tree gives the same as counting it in the list of all batches.
+pub proof fn count_is_in_list(nodes: [Node], batch: Batch) {
+  claim count_in(nodes, batch) == batches_in(nodes).count(each => identical(each, batch))
+
+  if nodes.last() is some(last) {
+    count_is_in_list(nodes[..nodes.size - 1], batch)
+    if last is :branch(below) { count_is_in_list(below.children, batch) }
   }
 }
