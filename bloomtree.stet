@@ -62,10 +62,22 @@ pub fn Index.new(shape: Shape) -> Index {
 pub fn Index.shape(self) -> Shape { @tree.shape() }
 
 // Returns how many batches are registered.
-pub fn Index.size(self) -> Size { @batches.size }
+pub fn Index.size(self) -> Size {
+  claim result == @names().size
+
+  @batches.size
+}
 
 // Returns the names of all the batches, sorted.
-pub fn Index.names(self) -> List<Text> { @batches.keys().sorted() }
+pub fn Index.names(self) -> List<Text> {
+  claim every name: Text {
+    result.count_of(name) == if @summary(name) is none { 0 } else { 1 }
+  }
+
+  claim result.is_sorted()
+
+  @batches.keys().sorted()
+}
 
 // Returns all that the index keeps of a batch, or none if no batch has this name.
 pub fn Index.summary(self, name: Str) -> read Summary? {
@@ -87,6 +99,10 @@ pub fn Index.put(edit self, name: Str, keys: [Text]) {
 // are read a few at a time.
 pub fn Index.put_summary(edit self, name: Str, take summary: Summary) fails WrongShape {
   claim fails == ((old summary).filter.shape != (old self).shape())
+  claim if fails WrongShape(wrong) {
+    wrong.expected == @shape() and wrong.given == (old summary).filter.shape
+  }
+
   claim if succeeds {
     @summary(name) is some(own) and identical(own, old summary)
   } else {
@@ -151,6 +167,8 @@ pub fn Index.candidates(self, key: [u8]) -> List<Text> {
 
 // Returns how many summaries a lookup of this key tests. Without the tree, that would be `size()`.
 pub fn Index.lookup_cost(self, key: [u8]) -> Int {
+  claim result == @tree.root.tests_for(key, filters.hash_of(key))
+
   var found = List<Frozen<Batch>>()
   @tree.root.search(key, filters.hash_of(key), edit found)
 }

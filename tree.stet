@@ -83,6 +83,8 @@ pub fn Branch.search(self, key: [u8], hash: u64, edit found: List<Frozen<Batch>>
         + if batch.summary.admits(key, hash) { count_in(@children, batch) } else { 0 }
   }
 
+  claim result == @tests_for(key, hash)
+
   if not @summary.admits(key, hash) {
     proof rules_out_all_below(self, key, hash)
     return 1
@@ -95,6 +97,8 @@ pub fn Branch.search(self, key: [u8], hash: u64, edit found: List<Frozen<Batch>>
         == copies(old found, batch)
           + if batch.summary.admits(key, hash) { count_in(@children[..done], batch) } else { 0 }
     }
+
+    invariant tested == 1 + @children[..done].sum(each => each.tests_for(key, hash))
 
     match child {
       :leaf(batch) => {
@@ -328,6 +332,22 @@ pub spec fn Node.batches(self) -> [Batch] {
   match self {
     :leaf(own) => [own.value]
     :branch(branch) => branch.children.flat_map(child => child.batches())
+  }
+}
+
+// A lookup tests a branch's summary, and then its children's unless that ruled the key out.
+pub spec fn Branch.tests_for(self, key: [u8], hash: u64) -> Int {
+  if @summary.admits(key, hash) {
+    1 + @children.sum(child => child.tests_for(key, hash))
+  } else {
+    1
+  }
+}
+
+spec fn Node.tests_for(self, key: [u8], hash: u64) -> Int {
+  match self {
+    :leaf(_) => 1
+    :branch(branch) => branch.tests_for(key, hash)
   }
 }
 
