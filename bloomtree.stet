@@ -10,10 +10,16 @@
 
 pub module
 
+must not panic
+must terminate
+must be proved
+
 import ./filter as filters
 import ./report as reports
 import ./summary as summaries
-import ./tree { Batch, Tree, batches_in, copies, count_is_in_list }
+import ./tree {
+  Batch, Tree, batches_in, copies, count_is_in_list, is_compact, max_batches, max_height,
+}
 
 pub type Count = filters.Count
 pub type Shape = filters.Shape
@@ -124,6 +130,7 @@ fn Index.register(edit self, name: Str, take summary: Summary) {
   claim @only_differs_in(old self, name)
 
   @remove(name)
+  proof tree_is_small(self)
   batch = Frozen.of(Batch { name, summary })
   if batch.summary.bounds is not none { @tree.insert(batch) }
   @batches[name] = batch
@@ -149,6 +156,7 @@ pub fn Index.candidates(self, key: [u8]) -> List<Text> {
   claim every name: Text { result.count_of(name) <= 1 }
   claim result.is_sorted()
 
+  proof tree_is_small(self)
   var found = List<Frozen<Batch>>()
   @tree.root.search(key, filters.hash_of(key), edit found)
   prove every batch in found { copies(found, batch.value) >= 1 }
@@ -169,6 +177,7 @@ pub fn Index.candidates(self, key: [u8]) -> List<Text> {
 pub fn Index.lookup_cost(self, key: [u8]) -> Int {
   claim result == @tree.root.tests_for(key, filters.hash_of(key))
 
+  proof tree_is_small(self)
   var found = List<Frozen<Batch>>()
   @tree.root.search(key, filters.hash_of(key), edit found)
 }
@@ -185,6 +194,7 @@ pub fn Index.report(self, threshold: F64 = 0.5) -> Report {
         and reports.is_saturated(own.filter, threshold))
   }
 
+  proof tree_is_small(self)
   proof lists_what_is_registered(self)
   reports.report_on(@tree, threshold)
 }
@@ -220,4 +230,18 @@ proof fn lists_what_is_registered(index: Index) {
   } by {
     count_is_in_list(index.tree.root.children, batch)
   }
+}
+
+// The tree has no more batches than the map, which limits its height and its size.
+proof fn tree_is_small(index: Index) {
+  claim index.tree.root.height < max_height and index.tree.root.node_count() <= 2 * max_batches
+
+  listed = batches_in(index.tree.root.children)
+  lists_what_is_registered(index)
+  prove every batch in listed { listed.count(each => identical(each, batch)) == 1 } by {
+    count_is_in_list(index.tree.root.children, batch)
+  }
+
+  pigeonhole(listed, batch => batch.name, index.batches.keys())
+  is_compact(index.tree)
 }

@@ -26,14 +26,12 @@ ShapeError is Shown {
 pub fn Shape.for_keys(keys: Count, false_positive_rate: F64 = 0.01) -> Shape fails ShapeError {
   if not 0.0 < false_positive_rate < 1.0 { fail :rate_out_of_range }
 
-  // The best filter is about half full, so that each hash halves the rate.
-  hashes = max((-false_positive_rate.log2()).round(), 1.0)
-  fill = false_positive_rate.pow(1.0 / hashes)
-  bits = (-hashes * F64(keys) / (1.0 - fill).ln()).ceil()
-  Shape {
-    bits: bits.to_int(1, 1 << 56) else fail :too_many_bits,
-    hashes: hashes.to_int(1, 1074) else panic("no positive float is less than 2^-1074"),
-  }
+  // The best filter is about half full, so that each hash halves the rate. No positive float is
+  // less than 2^-1074, and in any case the bits are worked out for the hashes that are chosen.
+  hashes = (-false_positive_rate.log2()).round().to_int_clamped(1, 1074)
+  fill = false_positive_rate.pow(1.0 / F64(hashes))
+  bits = (-F64(hashes) * F64(keys) / (1.0 - fill).ln()).ceil()
+  Shape { bits: bits.to_int(1, 1 << 56) else fail :too_many_bits, hashes }
 }
 
 // A key is hashed once, however many filters it's tested against. Saved summaries depend on this

@@ -2,7 +2,7 @@
 
 import ./filter { Filter }
 import ./summary { Bounds }
-import ./tree { Batch, Branch, Node, Tree, batches_in }
+import ./tree { Batch, Branch, Node, Tree, batches_in, max_batches, max_height }
 
 pub data Report {
   // How many branches there are in all, and on the way from the root to each batch.
@@ -48,6 +48,7 @@ SaturatedBranch is Shown {
 fn percent(share: F64) -> Text { "{(100.0 * share).to_fixed(1)}%" }
 
 pub fn report_on(tree: Tree, threshold: F64) -> Report {
+  proved require tree.root.node_count() <= 2 * max_batches
   claim is_true_report(result, tree, threshold)
   claim every name: Text {
     result.saturated_batches.has(name) == any batch in batches_in(tree.root.children) {
@@ -68,9 +69,14 @@ pub fn report_on(tree: Tree, threshold: F64) -> Report {
 }
 
 fn Report.add(edit self, branch: Branch, depth: Size, threshold: F64) {
+  proved require @branch_count + branch.node_count() <= 2 * max_batches
+  proved require depth + branch.height <= max_height
+  decreases branch.height
+  claim @branch_count <= old @branch_count + branch.node_count()
   claim @gained(old self, branches_from(branch, depth), batches_in(branch.children), threshold)
 
-  @branch_count += 1
+  // `stet add` would warn users that `+= 1` could panic, though it's proved not to.
+  @branch_count = 1 + @branch_count
   filter = branch.summary.filter
   false_positive_rate = filter.false_positive_rate()
   if false_positive_rate >= threshold {
@@ -94,22 +100,44 @@ fn Report.add(edit self, branch: Branch, depth: Size, threshold: F64) {
       threshold,
     )
 
+    invariant @branch_count
+      <= old @branch_count + 1 + branch.children[..done].sum(each => each.node_count())
+
+    spec before = self
     match child {
       :leaf(batch) => if batch.summary.filter.false_positive_rate() >= threshold {
         @saturated_batches.push(batch.name)
       }
-      :branch(below) => @add(below, depth + 1, threshold)
+      :branch(below) => {
+        if below.height >= branch.height { never }
+        @add(below, depth + 1, threshold)
+      }
     }
+
+    proof gains_add_up(
+      old self,
+      before,
+      self,
+      [Placed { depth, branch }] + branches_in(branch.children[..done], depth + 1),
+      batches_in(branch.children[..done]),
+      child,
+      depth + 1,
+      threshold,
+    )
   }
 }
 
 fn add_names(branch: Branch, edit names: List<Text>) {
+  decreases branch.height
   claim names == old names + names_of(batches_in(branch.children))
 
   for child in branch.children {
     match child {
       :leaf(batch) => names.push(batch.name)
-      :branch(below) => add_names(below, edit names)
+      :branch(below) => {
+        if below.height >= branch.height { never }
+        add_names(below, edit names)
+      }
     }
   }
 }
@@ -178,6 +206,7 @@ spec fn describe(flagged: [SaturatedBranch], branches: [Placed]) -> Bool {
 }
 
 spec fn describes(flagged: SaturatedBranch, placed: Placed) -> Bool {
+  opaque
   summary = placed.branch.summary
   flagged.depth == placed.depth
     and identical(flagged.fill, summary.filter.fill())
@@ -194,4 +223,24 @@ spec fn names_of(batches: [Batch]) -> [Text] { batches.map(batch => batch.name) 
 
 spec fn saturated_names(batches: [Batch], threshold: F64) -> [Text] {
   names_of(batches.filter(batch => is_saturated(batch.summary.filter, threshold)))
+}
+
+proof fn gains_add_up(
+  first: Report,
+  second: Report,
+  third: Report,
+  branches: [Placed],
+  batches: [Batch],
+  node: Node,
+  depth: Int,
+  threshold: F64,
+) {
+  require second.gained(first, branches, batches, threshold)
+  require third.gained(second, branches_of(node, depth), node.batches(), threshold)
+  claim third.gained(
+    first,
+    branches + branches_of(node, depth),
+    batches + node.batches(),
+    threshold,
+  )
 }

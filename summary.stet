@@ -114,6 +114,7 @@ spec fn reaches(bounds: Bounds?, key: [u8]) -> Bool { bounds is some(known) and 
 
 // A summary that has all of another's marks lets through every key that the other does.
 internal proof fn admits_more(whole: Summary, part: Summary, key: List<u8>, hash: u64) {
+  require key.size <= Size.max_items()
   require whole.filter.shape == part.filter.shape
   require every mark: Mark {
     if part.has(mark) { whole.has(mark) }

@@ -9,19 +9,28 @@ import ./summary { Mark, Summary, admits_more }
 const min_children = 3
 const max_children = 8
 
+// These never refuse anything. An index's Map has room for fewer than 2^32 batches, which need at
+// most 20 levels, and `insert` wants one to spare.
+pub const max_batches = 1 << 32
+pub const max_height = 21
+
+// Each recursion down the tree tests that the height falls. That's proved never to fail, but it's
+// how the compiler, which doesn't read `are_siblings` for this, sees that the stack can't run out.
+pub type Height = Int where 1 <= it <= max_height
+
 pub data Batch { name: Text, summary: Summary }
 
 pub type Node = leaf(Frozen<Batch>) | branch(Branch)
 
 pub type Branch {
-  pub readonly height: Size,  // This is 1 if the children are batches.
+  pub readonly height: Height,  // This is 1 if the children are batches.
   pub readonly summary: Summary,
   pub readonly children: List<Node>,
 }
   // Its filter is the union of its children's, and its bounds are the narrowest around theirs.
   claim every mark: Mark { @summary.has(mark) == any_has(@children, mark) }
   // Every batch is the same number of levels down.
-  claim @height >= 1 and are_siblings(@children, @summary.filter.shape, @height - 1)
+  claim are_siblings(@children, @summary.filter.shape, @height - 1)
 
 pub type Tree { pub readonly root: Branch }
   // The root may have fewer children than other branches, but it doesn't add a needless level.
@@ -38,6 +47,7 @@ pub fn Tree.shape(self) -> Shape { @root.summary.filter.shape }
 
 pub fn Tree.insert(edit self, take batch: Frozen<Batch>) {
   proved require batch.summary.filter.shape == @shape()
+  proved require @root.height < max_height
   claim @shape() == (old self).shape()
   claim every other: Batch {
     @count(other) == (old self).count(other) + one_if_same(old batch.value, other)
@@ -77,6 +87,8 @@ pub fn Tree.remove(edit self, batch: Batch) {
 // Adds each batch below this branch whose own summary admits the key, and returns how many
 // summaries it tested.
 pub fn Branch.search(self, key: [u8], hash: u64, edit found: List<Frozen<Batch>>) -> ignorable Int {
+  proved require @node_count() <= 2 * max_batches
+  decreases @height
   claim every batch: Batch {
     copies(found, batch)
       == copies(old found, batch)
@@ -100,12 +112,16 @@ pub fn Branch.search(self, key: [u8], hash: u64, edit found: List<Frozen<Batch>>
 
     invariant tested == 1 + @children[..done].sum(each => each.tests_for(key, hash))
 
-    match child {
+    proof tests_add_up(@children, done, key, hash)
+    tested += match child {
       :leaf(batch) => {
-        tested += 1
         if batch.summary.admits(key, hash) { found.push(batch) }
+        1
       }
-      :branch(branch) => tested += branch.search(key, hash, edit found)
+      :branch(branch) => {
+        if branch.height >= @height { never }
+        branch.search(key, hash, edit found)
+      }
     }
   }
 
@@ -119,8 +135,8 @@ pub fn Node.summary(self) -> read Summary {
   }
 }
 
-fn Branch.over(take children: List<Node>, shape: Shape, height: Size) -> Branch {
-  proved require height >= 1 and are_siblings(children, shape, height - 1)
+fn Branch.over(take children: List<Node>, shape: Shape, height: Height) -> Branch {
+  proved require are_siblings(children, shape, height - 1)
   claim identical(result.children, old children)
   claim result.height == height and result.summary.filter.shape == shape
 
@@ -143,6 +159,7 @@ fn union_of(nodes: [Node], shape: Shape) -> Summary {
 fn Branch.insert(edit self, take batch: Frozen<Batch>) {
   proved require batch.summary.filter.shape == @summary.filter.shape
   proved require @height == 1 or @children.size > 0
+  decreases @height
   claim terminates
   claim @height == old @height and @summary.filter.shape == old @summary.filter.shape
   claim old @children.size <= @children.size <= old @children.size + 1
@@ -159,7 +176,8 @@ fn Branch.insert(edit self, take batch: Frozen<Batch>) {
   if @height == 1 { return @children.push(:leaf(batch)) }
 
   var child = take_branch(edit @children, nearest(@children, batch.summary))
-  child.insert(batch)  // allow(deep-input): the tree is balanced, so it's only log n deep.
+  if child.height >= @height { never }
+  child.insert(batch)
   adopt(edit @children, child)
 }
 
@@ -167,6 +185,7 @@ fn Branch.insert(edit self, take batch: Frozen<Batch>) {
 // too few, for its parent to deal with.
 fn Branch.remove(edit self, name: Str, key: [u8], hash: u64) -> Frozen<Batch>? {
   proved require @height == 1 or @children.size >= 2
+  decreases @height
   claim terminates
   claim @height == old @height and @summary.filter.shape == old @summary.filter.shape
   claim old @children.size - 1 <= @children.size <= old @children.size
@@ -196,8 +215,10 @@ fn Branch.remove(edit self, name: Str, key: [u8], hash: u64) -> Frozen<Batch>? {
 
     removed = match edit @children[at] {
       :leaf(batch) => if batch.name == name { some(copy batch) } else { none }
-      // allow(deep-input): the tree is balanced, so it's only log n deep.
-      :branch(child) => child.remove(name, key, hash)
+      :branch(child) => {
+        if child.height >= @height { never }
+        child.remove(name, key, hash)
+      }
     }
 
     if removed is none { continue }
@@ -242,11 +263,12 @@ fn nearest(nodes: [Node], newcomer: Summary) -> Size {
 
 fn take_branch(edit nodes: List<Node>, at: Size) -> Branch {
   require at < nodes.size
+  proved require nodes[at] is :branch(_)
   claim identical(nodes, (old nodes).without(at))
     and (old nodes)[at] is :branch(branch)
     and identical(branch, result)
 
-  :branch(branch) = nodes.remove(at) else panic("only the lowest branches have batches as children")
+  :branch(branch) = nodes.remove(at) else never
   branch
 }
 
@@ -335,9 +357,28 @@ pub spec fn Node.batches(self) -> [Batch] {
   }
 }
 
-// A lookup tests a branch's summary, and then its children's unless that ruled the key out.
+// How many branches and batches there are from here down.
+pub spec fn Branch.node_count(self) -> Int {
+  claim result >= 1
+
+  1 + @children.sum(child => child.node_count())
+}
+
+pub spec fn Node.node_count(self) -> Int {
+  claim result >= 1
+
+  match self {
+    :leaf(_) => 1
+    :branch(branch) => branch.node_count()
+  }
+}
+
+// A lookup tests a branch's summary, and then its children's unless that ruled the key out. Only
+// a proof's key can be too long for a list.
 pub spec fn Branch.tests_for(self, key: [u8], hash: u64) -> Int {
-  if @summary.admits(key, hash) {
+  claim 1 <= result <= @node_count()
+
+  if key.size <= Size.max_items() and @summary.admits(key, hash) {
     1 + @children.sum(child => child.tests_for(key, hash))
   } else {
     1
@@ -345,6 +386,8 @@ pub spec fn Branch.tests_for(self, key: [u8], hash: u64) -> Int {
 }
 
 spec fn Node.tests_for(self, key: [u8], hash: u64) -> Int {
+  claim 1 <= result <= @node_count()
+
   match self {
     :leaf(_) => 1
     :branch(branch) => branch.tests_for(key, hash)
@@ -409,4 +452,36 @@ pub proof fn count_is_in_list(nodes: [Node], batch: Batch) {
     count_is_in_list(nodes[..nodes.size - 1], batch)
     if last is :branch(below) { count_is_in_list(below.children, batch) }
   }
+}
+
+// Balance keeps a tree shallow, and gives it fewer branches than batches.
+pub proof fn is_compact(tree: Tree) {
+  spec size = batches_in(tree.root.children).size
+
+  claim tree.root.height == 1 or 2 * min_children.power(tree.root.height - 1) <= size
+  claim tree.root.node_count() <= 2 * size + 1
+
+  siblings_are_compact(tree.root.children, tree.shape(), tree.root.height - 1)
+}
+
+proof fn siblings_are_compact(nodes: [Node], shape: Shape, height: Int) {
+  require height >= 0 and are_siblings(nodes, shape, height)
+  decreases (height, nodes.size)
+  claim nodes.size * min_children.power(height) <= batches_in(nodes).size
+  claim nodes.sum(node => node.node_count()) <= 2 * batches_in(nodes).size - nodes.size
+
+  if nodes.last() is some(last) {
+    siblings_are_compact(nodes[..nodes.size - 1], shape, height)
+    if last is :branch(below) { siblings_are_compact(below.children, shape, height - 1) }
+  }
+}
+
+proof fn tests_add_up(nodes: [Node], at: Int, key: [u8], hash: u64) {
+  require 0 <= at < nodes.size
+  claim nodes[..at].sum(node => node.tests_for(key, hash)) >= 0
+  claim nodes[..at].sum(node => node.tests_for(key, hash)) + nodes[at].node_count()
+    <= nodes.sum(node => node.node_count())
+
+  prove nodes[..at].sum(node => node.tests_for(key, hash))
+    <= nodes[..at].sum(node => node.node_count())
 }
