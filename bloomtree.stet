@@ -187,6 +187,9 @@ pub fn Index.lookup_cost(self, key: [u8]) -> Int {
 pub fn Index.report(self, threshold: F64 = 0.5) -> Report {
   require 0.0 < threshold <= 1.0
   claim reports.is_true_report(result, @tree, threshold)
+
+  // However batches came and went, each level more takes three times as many of them.
+  claim result.height == 1 or 2 * 3.power(result.height - 1) <= @size()
   claim every name: Text {
     result.saturated_batches.has(name)
       == (@summary(name) is some(own)
@@ -235,6 +238,7 @@ proof fn lists_what_is_registered(index: Index) {
 // The tree has no more batches than the map, which limits its height and its size.
 proof fn tree_is_small(index: Index) {
   claim index.tree.root.height < max_height and index.tree.root.node_count() <= 2 * max_batches
+  claim index.tree.root.height == 1 or 2 * 3.power(index.tree.root.height - 1) <= index.batches.size
 
   listed = batches_in(index.tree.root.children)
   lists_what_is_registered(index)

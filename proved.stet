@@ -4,7 +4,7 @@
 import ./bloomtree { Index, Shape, Summary }
 import ./filter { hash_of }
 import ./summary { reads_back }
-import ./tree { Branch }
+import ./tree { Branch, Tree }
 
 pub type Change = put(Text, List<Text>) | put_summary(Text, Summary) | remove(Text)
 
@@ -82,6 +82,17 @@ pub proof fn filter_is_the_union(parent: Branch, bit: Int) {
 
   prove parent.summary.has(:bit(bit))
     == any child in parent.children { child.summary().has(:bit(bit)) }
+}
+
+// The README's numbers are written out here, so that the tree's constants can't drift from them.
+pub proof fn is_balanced(tree: Tree, parent: Branch) {
+  claim tree.root.children.size <= 8
+  claim every child in parent.children {
+    match child {
+      :leaf(_) => parent.height == 1
+      :branch(below) => below.height == parent.height - 1 and 3 <= below.children.size <= 8
+    }
+  }
 }
 
 // A batch's bounds are no wider than its keys: they're the least of them and the greatest.
