@@ -1,4 +1,6 @@
 import random
+import sim
+import tasks
 import ./helpers { check_report, check_tree }
 
 fn birds() -> Index {
@@ -177,4 +179,21 @@ test "a report stops flagging the root once the batch that filled it has gone" {
   expect index.report(threshold: 1.0).saturated_batches == []
   index.remove("census")
   expect index.report().saturated_branches == []
+}
+
+test "by default, a branch is flagged once it lets through half of other keys" {
+  var index = Index.new(Shape { bits: 100, hashes: 1 }), summary = Summary.new(index.shape())
+  for n in 0..100 {
+    summary.add("{n}")
+    index.put_summary("growing", summary)
+    expect index.report().saturated_branches.is_empty() == (summary.filter.bits_set() < 50)
+  }
+
+  expect summary.filter.bits_set() > 50
+}
+
+test "a threshold that's out of range panics" {
+  sim.allow_panics(1)
+  threshold = each(0.0, -0.5, 1.01, 0.0 / 0.0)
+  expect tasks.isolated(() => birds().report(threshold)) fails tasks.StopReport { .. }
 }

@@ -9,6 +9,7 @@ fn filter_of(shape: Shape, hashes: [u64]) -> Filter {
 // These are the sizes that any Bloom filter calculator gives.
 expect Shape.for_keys(1000) == Shape { bits: 9593, hashes: 7 }
 expect Shape.for_keys(1000, 0.5) == Shape { bits: 1443, hashes: 1 }
+expect Shape.for_keys(1000, 0.1) == Shape { bits: 4809, hashes: 3 }
 expect Shape.for_keys(1, 0.999_999) == Shape { bits: 1, hashes: 1 }
 expect Shape.for_keys(1, 5e-324).hashes == 1074
 expect Shape.for_keys(1 << 56) fails :too_many_bits

@@ -45,6 +45,11 @@ test "a flagged branch says how full it is, and how much it lets through" {
   expect "{root}" == "1 batch (b0): 25.0% full, lets through 6.3%"
 }
 
+test "a branch with a fourth batch is shown with dots" {
+  root = report_on(tree_of(Shape { bits: 1, hashes: 1 }, [1, 1, 1, 1]), 0.5).saturated_branches[0]
+  expect "{root}" == "4 batches (b0, b1, b2, ...): 100.0% full, lets through 100.0%"
+}
+
 test "saturated batches are sorted by name, and not by their place in the tree" {
   report = report_on(tree_of(Shape { bits: 1, hashes: 1 }, List.filled(12, 1)), 0.5)
   expect report.saturated_batches.join(" ") == "b0 b1 b10 b11 b2 b3 b4 b5 b6 b7 b8 b9"

@@ -39,3 +39,20 @@ test "a distance is always a number" (a: [List<u8>], b: [List<u8>], is_tiny: Boo
   found = distance(group, newcomer)
   expect 0.0 <= found.unshared <= 1.0 and not found.stretch.is_nan()
 }
+
+test "what counts is the share of the newcomer's keys, and not of the group's" {
+  expect distance(scattered(0, 1000), scattered(0, 100)).unshared == 0.0
+  expect 0.8 < distance(scattered(0, 100), scattered(0, 1000)).unshared < 0.95
+}
+
+test "keys can be shared if the bounds just touch, but not if they're apart" {
+  newcomer = Summary.of(shape, ["m"])
+  expect distance(Summary.of(shape, each(["a", "m"], ["m", "z"])), newcomer).unshared == 0.0
+
+  apart = distance(Summary.of(shape, each(["a", "l"], ["n", "z"])), newcomer)
+  expect apart.unshared == 1.0 and apart.crowding == 0
+}
+
+test "keys that only differ by trailing zeros still have a gap between them" {
+  expect log_gap([7], [7, 0]) > log_gap([7], [7])
+}

@@ -67,6 +67,8 @@ test "a summary of another shape is refused" {
     bits: 256,
     hashes: 3,
   })
+
+  expect "{LoadError.wrong_shape(shape)}" == "the summary was saved with 256 bits and 3 hashes"
 }
 
 test "a summary that no keys could give is refused, even with a good checksum" {
