@@ -1,5 +1,7 @@
 // Finds the parts of a tree whose filters are too full to rule much out.
 
+part proofs/report
+
 import ./filter { Filter }
 import ./summary { Bounds }
 import ./tree { Batch, Branch, Node, Tree, batches_in, max_batches, max_height }
@@ -223,24 +225,4 @@ spec fn names_of(batches: [Batch]) -> [Text] { batches.map(batch => batch.name) 
 
 spec fn saturated_names(batches: [Batch], threshold: F64) -> [Text] {
   names_of(batches.filter(batch => is_saturated(batch.summary.filter, threshold)))
-}
-
-proof fn gains_add_up(
-  first: Report,
-  second: Report,
-  third: Report,
-  branches: [Placed],
-  batches: [Batch],
-  node: Node,
-  depth: Int,
-  threshold: F64,
-) {
-  require second.gained(first, branches, batches, threshold)
-  require third.gained(second, branches_of(node, depth), node.batches(), threshold)
-  claim third.gained(
-    first,
-    branches + branches_of(node, depth),
-    batches + node.batches(),
-    threshold,
-  )
 }
