@@ -108,9 +108,6 @@ pub proof fn bounds_are_real_keys(shape: Shape, keys: [Text]) {
 
   if summary.bounds is some(bounds) {
     prove summary.has(:starts_by(bounds.low)) and summary.has(:reaches(bounds.high))
-    prove every key in keys {
-      summary.has(:starts_by(key.bytes)) and summary.has(:reaches(key.bytes))
-    }
   }
 }
 

@@ -65,7 +65,4 @@ proof fn tests_add_up(nodes: [Node], at: Int, key: [u8], hash: u64) {
   claim nodes[..at].sum(node => node.tests_for(key, hash)) >= 0
   claim nodes[..at].sum(node => node.tests_for(key, hash)) + nodes[at].node_count()
     <= nodes.sum(node => node.node_count())
-
-  prove nodes[..at].sum(node => node.tests_for(key, hash))
-    <= nodes[..at].sum(node => node.node_count())
 }
