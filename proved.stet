@@ -3,7 +3,7 @@
 
 import ./bloomtree { Index, Shape, Summary }
 import ./filter { hash_of }
-import ./summary { reads_back }
+import ./summary { admits_more, reads_back }
 import ./tree { Branch, Tree }
 
 pub type Change = put(Text, List<Text>) | put_summary(Text, Summary) | remove(Text)
@@ -42,6 +42,19 @@ pub fn saved_holder_is_found(
   index.put_summary(name, Summary.from_bytes(index.shape(), summary.to_bytes()))
   change_others(edit index, name, later)
   index.candidates(keys[at]).has(name)
+}
+
+// Combining two summaries loses no key of either.
+pub fn combining_keeps_keys(first: Summary, second: Summary, key: List<u8>) -> Bool {
+  require first.filter.shape == second.filter.shape
+  require first.may_hold(key) or second.may_hold(key)
+  claim result
+
+  var both = copy first
+  both.add_all(second)
+  proof admits_more(both, first, key, hash_of(key))
+  proof admits_more(both, second, key, hash_of(key))
+  both.may_hold(key)
 }
 
 // Saving any summary and reading it back doesn't change which keys it lets through.
