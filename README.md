@@ -72,26 +72,48 @@ A batch that's removed or replaced is found by looking up its least key, so that
 thousands of batches have the same one.
 
 ## What's proved
-These hold for all keys and shapes, after any series of calls. They're about calls that return.
+These hold for all keys and shapes, after any series of calls. They assume that Stet's own libraries
+keep their claims, and that memory doesn't run out.
 - A batch that was registered with a key is among that key's candidates, whatever is then done to
-  other batches.
+  other batches. That's also so if its summary was built a key at a time, combined with another, or
+  saved and read back.
 - The candidates are exactly the batches whose own summaries let the key through, sorted, and none is
   named twice.
+- A summary has only what its keys put there. Its bounds are its least and greatest keys, and a bit is
+  set only if one of its keys sets it, which is at most `hashes` bits for each. So it rules out a key
+  that's outside the bounds, or that needs any other bit. How often that happens is only tested.
+- What `to_bytes` wrote is always accepted by `from_bytes`, given the same shape, and has the same
+  bounds and bits.
 - Each branch's filter is the union of its children's, and its bounds are the narrowest around theirs.
 - Registering, replacing or removing a batch leaves every other as it was. A replaced batch has just
   its new summary, and a removed one isn't a candidate until it's registered again.
 - The tree is balanced. All its batches are at the same depth, each branch has at most 8 children, and
-  each but the root has at least 3.
+  each but the root has at least 3. So its height grows with the logarithm of the number of batches.
+- The report flags each branch and batch in the tree whose filter's `false_positive_rate()` is at least
+  the threshold, once, and no other. A flagged branch has its own depth, bounds, batches, `fill()` and
+  rate, and the height and the number of branches are right. Working out a filter's fill and rate is
+  only tested.
+- `names` and `size` are those of the registered batches. `lookup_cost` counts the root, and the
+  children of each branch that's reached and lets the key through.
+- Every call ends, and none panics, apart from the two mistakes below. That includes `from_bytes` on
+  any bytes. No recursion is more than 21 levels deep.
 
 ## What's only tested
-- That a batch's own summary rules keys out: its bounds are its least and greatest keys, and its
-  filter has the false positive rate that it was sized for.
+- That a filter has the false positive rate that it was sized for, and that `bits_set`, `fill` and
+  `false_positive_rate` measure it correctly.
 - That similar batches end up together, and so how much of the tree a lookup skips.
-- The report, `lookup_cost`, `names` and `size`.
-- That a saved summary reads back the same, and that a damaged one is refused. The checksum is for
-  accidents, and won't stop a forgery.
-- That no call panics. The tests compare the index with a map of every batch's keys, through thousands
-  of changes, and test/large.stet does 20,000 batches.
+- The default threshold, and how a report or a failure is printed.
+- That a summary which an earlier version saved still holds its keys, and that a damaged one, or one
+  of another shape, is refused. The checksum is for accidents, and won't stop a forgery.
 
-Two mistakes of a caller's are checked at run time, and panic: a report's threshold that isn't above 0
-and at most 1, and `Summary.add_all` with a summary of another shape.
+The tests also compare the index with a map of every batch's keys, and the report with one that's
+worked out bit by bit, through thousands of changes. test/large.stet does 20,000 batches, and
+test/importer.sh runs the example above in a new project.
+
+## What's checked at run time
+Two mistakes of a caller's panic: a report's threshold that isn't above 0 and at most 1, and
+`Summary.add_all` with a summary of another shape.
+
+The package also keeps some checks of its own that are proved never to fail. Your release's report
+still counts those as places where it can panic. Your program can say `must only panic explicitly`,
+but Stet won't yet accept `must not panic` for code that uses an index.
