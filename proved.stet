@@ -124,6 +124,13 @@ pub proof fn bounds_are_real_keys(shape: Shape, keys: [Text]) {
   }
 }
 
+// A summary rules out every key that's outside its bounds, however full its filter is.
+pub proof fn outsider_is_ruled_out(summary: Summary, key: List<u8>) {
+  claim if summary.may_hold(key) {
+    summary.bounds is some(bounds) and bounds.low <= key <= bounds.high
+  }
+}
+
 // A batch's summary rules a key out if that would set a bit which none of its own keys do.
 pub proof fn stranger_is_ruled_out(shape: Shape, keys: [Text], stranger: [u8], bit: Int) {
   require shape.sets(hash_of(stranger), bit)
