@@ -170,6 +170,20 @@ test "batches that share keys are grouped, even if all have the same bounds" {
   expect costs.sum() / costs.size <= 50
 }
 
+// No two topics have a key in common, and their bounds don't tell them apart.
+fn keys_about(topic: Size) -> List<Text> {
+  List.filled_by(20, nth => filters.hash_of("{nth} of {topic}").hex(16))
+}
+
+test "batches that share keys are grouped, even if the top of the tree is saturated" {
+  var index = Index.new(Shape.for_keys(200))
+  for n in 0..2000 { index.put("{n}", keys_about(n % 200)) }
+  expect index.report().saturated_branches.any(branch => branch.depth == 1)
+
+  costs = List.filled_by(200, topic => index.lookup_cost(keys_about(topic)[0]))
+  expect costs.sum() / costs.size <= 80
+}
+
 test "a report stops flagging the root once the batch that filled it has gone" {
   var index = birds()
   index.put("census", List.filled_by(5000, n => "bird {n}"))
