@@ -1,7 +1,7 @@
 import random
 import sim
 import tasks
-import ./helpers { check_report, check_tree }
+import ./helpers { check_report, check_tree, lowest_groups }
 
 fn birds() -> Index {
   var index = Index.new(Shape.for_keys(1000))
@@ -182,6 +182,21 @@ test "batches that share keys are grouped, even if the top of the tree is satura
 
   costs = List.filled_by(200, topic => index.lookup_cost(keys_about(topic)[0]))
   expect costs.sum() / costs.size <= 80
+}
+
+test "a batch joins the one that it's nearly a copy of, however full the tree's filters are" (
+  dozens: Few,
+  room: Few,
+  chosen: u16,
+) {
+  count = 1 + 12 * dozens
+  var index = Index.new(Shape.for_keys(100 + 10 * room))
+  for topic in 0..count { index.put("{topic}", keys_about(topic)) }
+
+  // Its one new key may be its least or its greatest.
+  original = Int(chosen) % count
+  index.put("copy", keys_about(original) + [each("!", "8", "~")])
+  expect lowest_groups(index.tree).any(names => names.has("copy") and names.has("{original}"))
 }
 
 test "a report stops flagging the root once the batch that filled it has gone" {

@@ -74,6 +74,16 @@ fn count_ones(filter: Filter) -> Int {
   List.filled_by(filter.shape.bits, bit => filter.has_bit(bit)).count(is_set => is_set)
 }
 
+// Returns the names of the batches in each of the lowest branches.
+pub fn lowest_groups(tree: Tree) -> List<List<Text>> {
+  all_branches(tree.root, 0)
+    .filter(((_, branch)) => branch.height == 1)
+    .map(((_, branch)) => branch.children.filter_map(child => {
+      :leaf(batch) = child else return none
+      some(copy batch.name)
+    }))
+}
+
 // Lists every branch with its depth, parents first.
 fn all_branches(branch: Branch, depth: Size) -> List<(Size, Branch)> {
   var all: List<(Size, Branch)> = [(depth, branch)]
