@@ -60,13 +60,17 @@ bounds will rule more out.
 
 ## Speed
 bench/main.stet registers 5,000 batches of 2,000 keys in a random order, with filters of 60 KB. On one
-core it measured these times, in 380 MB. Calling `may_hold` on every summary took 110 to 650 µs a key.
+core it measured these times, in 390 MB. Calling `may_hold` on every summary took 80 to 850 µs a key.
 
 | The batches have | Summaries tested | Lookup | Put | Removal |
 |-|-:|-:|-:|-:|
-| A range of keys each | 29 | 2 µs | 230 µs | 140 µs |
-| Keys from one of 250 topics | 137 | 30 µs | 320 µs | 150 µs |
-| Nothing in common | 260 | 45 µs | 300 µs | 140 µs |
+| A range of keys each | 29 | 2 µs | 180 µs | 150 µs |
+| Keys from one of 250 topics | 57 | 15 µs | 290 µs | 170 µs |
+| Nothing in common | 260 | 50 µs | 270 µs | 130 µs |
+
+Where branches are saturated, a new batch finds those like it by looking up its least and greatest
+keys. So a large archive is grouped less well if similar batches share neither of those keys, or if
+all batches share both.
 
 A batch that's removed or replaced is found by looking up its least key, so that takes longer if
 thousands of batches have the same one.

@@ -145,7 +145,7 @@ test "it still agrees as a deep tree grows, churns and shrinks" {
   expect tallest >= 4 and index.tree.root.height <= 3
 }
 
-// The next two tests fail if batches are grouped at random, or by the wrong half of their
+// The next four tests fail if batches are grouped at random, or by the wrong half of their
 // summaries.
 test "batches with neighboring keys are grouped, in whatever order they come" {
   step = each(1, 999, 377)

@@ -12,6 +12,11 @@ pub type Distance {
 
 Distance is Ordered
 
+pub fn Distance.shares_keys(self) -> Bool { @unshared < 1.0 }
+
+// A key or two in common, such as a header that every batch has, doesn't make batches alike.
+pub fn Distance.shares_many_keys(self) -> Bool { @unshared < 0.9 }
+
 // Returns how badly a newcomer would fit in a group. Most of an insertion's time goes on counting
 // bits here, and `simd` lets that use the processor's own instruction.
 pub simd fn distance(group: Summary, newcomer: Summary) -> Distance {

@@ -11,6 +11,10 @@ import ./summary { Mark, Summary, admits_more }
 const min_children = 3
 const max_children = 8
 
+// Placing a newcomer tests at most this many summaries for each key that it looks for in a branch.
+// Otherwise, filling a saturated tree would take time that grew with the square of its size.
+const max_probes = 256
+
 // These never refuse anything. An index's Map has room for fewer than 2^32 batches, which need at
 // most 20 levels, and `insert` wants one to spare.
 pub const max_batches = 1 << 32
@@ -260,7 +264,45 @@ fn nearest(nodes: [Node], newcomer: Summary) -> Size {
   require nodes.size > 0
   claim result < nodes.size
 
-  nodes.find_min_by(node => distance(node.summary(), newcomer)) else never
+  nodes.find_min_by(node => node.distance_to(newcomer)) else never
+}
+
+// A saturated filter can't show which keys it shares. But the newcomer's bounds are two of its
+// keys, so a branch also counts as near if either leads to a batch in it that's like the newcomer.
+fn Node.distance_to(self, newcomer: Summary) -> Distance {
+  whole = distance(@summary(), newcomer)
+  if not whole.shares_keys() and self is :branch(branch) and newcomer.bounds is some(bounds) {
+    for key in [bounds.low[..], bounds.high[..]] {
+      if not branch.summary.may_hold(key) { continue }
+      var probes: Size = max_probes
+      batch = branch.first_candidate(key, hash_of(key), edit probes) else continue
+      own = distance(batch.summary, newcomer)
+      if own.shares_many_keys() { return own }
+    }
+  }
+
+  whole
+}
+
+// Returns the first batch below this branch whose summary admits the key. Each child that's tested
+// uses up a probe, and it gives up when there are none left.
+fn Branch.first_candidate(self, key: [u8], hash: u64, edit probes: Size) -> Frozen<Batch>? {
+  decreases @height
+
+  for child in @children {
+    if probes == 0 { return none }
+    probes -= 1
+    if not child.summary().admits(key, hash) { continue }
+    match child {
+      :leaf(batch) => return batch
+      :branch(branch) => {
+        if branch.height >= @height { never }
+        if branch.first_candidate(key, hash, edit probes) is some(batch) { return batch }
+      }
+    }
+  }
+
+  none
 }
 
 fn take_branch(edit nodes: List<Node>, at: Size) -> Branch {

@@ -77,6 +77,29 @@ test "a branch that's too small merges with the sibling that it's most like, whe
   expect groups.sorted() == ["a1 a2 a3", "m1 m2 m3 m4 m5", "z1 z2 z3"]
 }
 
+test "looking for a candidate gives up when its probes run out" {
+  root = Branch.over([branch_of(["a1", "a2", "a3"]), branch_of(["z1", "z2", "z3"])], shape, 2)
+  allowed: Size = each(0..=6)
+  var probes = allowed
+  found = root.first_candidate("z2", hash_of("z2"), edit probes)
+  expect found?.name == if allowed >= 4 { some("z2") } else { none }
+  expect probes == max(0, allowed - 4)
+}
+
+test "a saturated branch is near if a batch in it shares many keys, but not just a header" {
+  roomy = Shape { bits: 20_000, hashes: 16 }  // Even one shared key stands out from chance.
+  (ours, theirs) = (List.filled_by(20, n => "a{n}"), List.filled_by(20, n => "b{n}"))
+  leaves = [ours + ["!"], List.filled_by(10_000, n => "c{n}")].map(
+    keys => Node.leaf(Frozen.of(Batch { name: keys[0], summary: Summary.of(roomy, keys) }))
+  )
+  node = Node.branch(Branch.over(leaves, roomy, 1))
+  expect node.distance_to(Summary.of(roomy, ours[..5] + theirs[5..] + ["!"])).shares_keys()
+
+  stranger = Summary.of(roomy, theirs + ["!"])
+  expect leaves[0].distance_to(stranger).shares_keys()
+  expect not node.distance_to(stranger).shares_keys()
+}
+
 test "the tree stays balanced as it shrinks to nothing, in any order" {
   // With a step of 0, every batch has the same key, so only its name tells it apart.
   (key_step, removal_step) = (each(1, 377, 0), each(0, 1, 7))
