@@ -1,4 +1,5 @@
 import codec
+import tasks
 
 const shape = Shape { bits: 256, hashes: 3 }
 
@@ -80,4 +81,21 @@ test "a summary that no keys could give is refused, even with a good checksum" {
   )
 
   expect Summary.from_bytes(shape, with_checksum(bytes.encode(forged))) fails :damaged
+}
+
+const wide = Shape { bits: 1 << 17, hashes: 3 }
+
+// Keeps 40 summaries in the memory of 48 filters, which leaves some over for making them.
+fn expect_one_filter_each(make: fn(Size) -> Summary) {
+  limits = tasks.Limits { memory: 48 * wide.bits / 8 }
+  expect tasks.isolated(limits: limits, () => List.filled_by(40, n => make(n)).size) == 40
+}
+
+test "a summary that was read back takes no more memory as keys are added" {
+  expect_one_filter_each(n => {
+    saved = Summary.of(wide, List.filled_by(10, nth => "old {n}/{nth}")).to_bytes()
+    var summary = Summary.from_bytes(wide, saved)
+    for nth in 0..100 { summary.add("new {n}/{nth}") }
+    summary
+  })
 }
