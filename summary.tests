@@ -99,3 +99,21 @@ test "a summary that was read back takes no more memory as keys are added" {
     summary
   })
 }
+
+type Edit = add | add_all | reload | duplicate
+
+test "a summary takes one filter's memory, however it was made" (edits: [Edit; 5]) {
+  expect_one_filter_each(n => {
+    var summary = Summary.new(wide)
+    for nth, change in edits {
+      match change {
+        :add => summary.add("{n}/{nth}")
+        :add_all => summary.add_all(Summary.of(wide, List.filled_by(30, key => "{n}/{nth}/{key}")))
+        :reload => summary = Summary.from_bytes(wide, summary.to_bytes())
+        :duplicate => summary = copy summary
+      }
+    }
+
+    summary
+  })
+}
