@@ -73,7 +73,11 @@ internal fn Filter.of_words(shape: Shape, take words: List<u64>) -> Filter? {
 
   ones = BitSet.of_words(words)
   if ones.first_from(shape.bits) is not none { return none }
-  Filter { shape, ones }
+
+  // The words stop at the last bit that's set, and a new filter has room for the rest.
+  var filter = Filter.new(shape)
+  filter.ones.add_all(ones)
+  filter
 }
 
 internal fn Filter.words(self) -> [u64] { @ones.key() }
