@@ -45,3 +45,13 @@ test "a full filter lets through the share of other keys that it was sized for" 
   expect 0.85 * rate < measured < 1.15 * rate
   expect 0.9 * rate < filter.false_positive_rate() < 1.1 * rate
 }
+
+test "so does a large one with many hashes, for keys that have a long prefix in common" {
+  prefix = "archive/".repeat(20)
+  added = List.filled_by(150_000, n => hash_of("{prefix}key {n}"))
+  filter = filter_of(Shape.for_keys(added.size, 0.001), added)
+  others = List.filled_by(400_000, n => hash_of("{prefix}other {n}"))
+  expect 340 < others.count(hash => filter.may_hold(hash)) < 460
+  expect filter.bits_set() == filter.ones.list().size
+  expect 0.00098 < filter.false_positive_rate() < 0.00102
+}

@@ -2,6 +2,7 @@ import codec
 import tasks
 
 const shape = Shape { bits: 256, hashes: 3 }
+const wide = Shape { bits: 1 << 17, hashes: 3 }
 
 test "a summary may hold every key that was added" (keys: [List<u8>]) {
   var summary = Summary.new(shape)
@@ -50,6 +51,13 @@ test "a summary that the first version saved still holds its keys" {
   expect Summary.from_bytes(shape, saved).may_hold(each("crane", "gull", "heron"))
 }
 
+// The same goes for this one, whose bytes are too many to write out.
+test "a large summary with long keys and many hashes is saved as the first version saved it" {
+  keys = List.filled_by(300, n => "{"/".repeat(n * n)}{n}")
+  saved = Summary.of(Shape { bits: 50_000_017, hashes: 40 }, keys).to_bytes()
+  expect xxh.xxh64(saved).hex(16) == "5a0343376a1a9d4f"
+}
+
 test "a flipped bit or a short read is refused" {
   saved = Summary.of(shape, ["crane", "heron"]).to_bytes()
   for at in 0..saved.size {
@@ -60,6 +68,13 @@ test "a flipped bit or a short read is refused" {
       expect Summary.from_bytes(shape, flipped) fails :damaged
     }
   }
+}
+
+test "a flipped bit is refused anywhere in a large summary" (at: u16, bit: u8) {
+  saved = Summary.of(wide, List.filled_by(100, n => "{n}")).to_bytes()
+  var flipped = copy saved
+  flipped[saved.size - 1 - Int(at) % saved.size] ^= u8(1 << (bit % 8))
+  expect Summary.from_bytes(wide, flipped) fails :damaged
 }
 
 test "a summary of another shape is refused" {
@@ -82,8 +97,6 @@ test "a summary that no keys could give is refused, even with a good checksum" {
 
   expect Summary.from_bytes(shape, with_checksum(bytes.encode(forged))) fails :damaged
 }
-
-const wide = Shape { bits: 1 << 17, hashes: 3 }
 
 // Keeps 40 summaries in the memory of 48 filters, which leaves some over for making them.
 fn expect_one_filter_each(make: fn(Size) -> Summary) {
