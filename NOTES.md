@@ -6,6 +6,9 @@
   near their bounds are.
 - **How saturated is too saturated?** Here a branch is flagged once its filter lets through half of
   the keys that it doesn't hold. The caller can choose another share.
+- **Should a filter for very few keys meet its rate?** `Shape.for_keys` uses the usual formula, which
+  for one key lets through 1.7 times the default rate. An exact one would change most shapes, and the
+  summaries that were saved with them would be refused.
 - **Should the index be saved?** The spec doesn't ask for it. The package touches no files, but a
   summary can be turned into bytes and back, so an index can be rebuilt without the keys.
 

@@ -47,7 +47,8 @@ an archive of 1,000 batches. Build it with `stet build demo/main.stet -o tmp/dem
 
 ## Choosing a shape
 `Shape.for_keys(n, false_positive_rate = 0.01)` sizes a filter for n different keys, which at that
-rate takes 1.2 bytes a key. You can also write `Shape { bits, hashes }`.
+rate takes 1.2 bytes a key. Keep n at 100 or more, since a smaller filter lets through more than you
+asked for: 1.2% if it's for 5 keys, and 1.7% for one. You can also write `Shape { bits, hashes }`.
 
 A branch's filter has the same shape as a batch's, and holds all the keys below it. So unless the
 bounds tell your batches apart, **choose n to be 10 to 50 times a batch's keys.** The index takes about
@@ -103,8 +104,8 @@ keep their claims, and that memory doesn't run out.
   any bytes. No recursion is more than 21 levels deep.
 
 ## What's only tested
-- That a filter has the false positive rate that it was sized for, and that `bits_set`, `fill` and
-  `false_positive_rate` measure it correctly.
+- That a filter for 100 keys or more has about the false positive rate that it was sized for, and that
+  `bits_set`, `fill` and `false_positive_rate` measure it correctly.
 - That similar batches end up together, and so how much of the tree a lookup skips.
 - The default threshold, and how a report or a failure is printed.
 - That a summary which an earlier version saved still holds its keys, and that a damaged one, or one

@@ -21,8 +21,9 @@ ShapeError is Shown {
   }
 }
 
-// Returns the smallest shape whose filter, once it holds this many different keys, is expected to
-// let through no more than this share of all others.
+// Returns a shape whose filter, once it holds this many different keys, lets through about this
+// share of all others. It's the usual formula, which gives too few bits for under 100 keys or so.
+// Callers pass its answer to `from_bytes`, so a change would have their saved summaries refused.
 pub fn Shape.for_keys(keys: Count, false_positive_rate: F64 = 0.01) -> Shape fails ShapeError {
   if not 0.0 < false_positive_rate < 1.0 { fail :rate_out_of_range }
 

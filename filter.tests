@@ -46,6 +46,16 @@ test "a full filter lets through the share of other keys that it was sized for" 
   expect 0.9 * rate < filter.false_positive_rate() < 1.1 * rate
 }
 
+test "so does one for just 100 keys, on average" {
+  rate = each(0.5, 0.01, 0.000_001)
+  shape = Shape.for_keys(100, rate)
+  rates = List.filled_by(400, trial => {
+    filter_of(shape, List.filled_by(100, n => hash_of("{trial}/{n}"))).false_positive_rate()
+  })
+
+  expect 0.95 * rate < rates.sum() / F64(rates.size) < 1.05 * rate
+}
+
 test "so does a large one with many hashes, for keys that have a long prefix in common" {
   prefix = "archive/".repeat(20)
   added = List.filled_by(150_000, n => hash_of("{prefix}key {n}"))
