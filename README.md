@@ -51,10 +51,10 @@ rate takes 1.2 bytes a key. Keep n at 100 or more, since a smaller filter lets t
 asked for: 1.2% if it's for 5 keys, and 1.7% for one. You can also write `Shape { bits, hashes }`.
 
 A branch's filter has the same shape as a batch's, and holds all the keys below it. So unless the
-bounds tell your batches apart, **choose n to be 10 to 50 times a batch's keys.** The index takes about
-1.3 filters of memory for each batch. It's normal for the report to flag the top of a large tree. If it
-flags the lowest branches then lookups are testing most batches, and if it flags batches then you're
-opening them for nothing. Either way, build a new index with more bits.
+bounds tell your batches apart, **choose n to be 10 to 50 times a batch's keys.** The index takes
+1.15 to 1.5 filters of memory for each batch. It's normal for the report to flag the top of a large
+tree. If it flags the lowest branches then lookups are testing most batches, and if it flags batches
+then you're opening them for nothing. Either way, build a new index with more bits.
 
 Keys are ordered by their bytes, so write numbers with leading zeros or in big-endian form, and the
 bounds will rule more out.
@@ -87,6 +87,7 @@ keep their claims, and that memory doesn't run out.
 - A summary has only what its keys put there. Its bounds are its least and greatest keys, and a bit is
   set only if one of its keys sets it, which is at most `hashes` bits for each. So it rules out a key
   that's outside the bounds, or that needs any other bit. How often that happens is only tested.
+  This doesn't cover a summary that was read from forged bytes.
 - What `to_bytes` wrote is always accepted by `from_bytes`, given the same shape, and has the same
   bounds and bits.
 - Each branch's filter is the union of its children's, and its bounds are the narrowest around theirs.
@@ -117,7 +118,8 @@ test/importer.sh runs the example above in a new project.
 
 ## What's checked at run time
 Two mistakes of a caller's panic: a report's threshold that isn't above 0 and at most 1, and
-`Summary.add_all` with a summary of another shape.
+`Summary.add_all` with a summary of another shape. A number of keys, bits or hashes has to be at least
+1, which Stet checks in your own code, so `Shape.for_keys(keys.size)` panics there if `keys` is empty.
 
 The package also keeps some checks of its own that are proved never to fail. Your release's report
 still counts those as places where it can panic. Your program can say `must only panic explicitly`,

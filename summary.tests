@@ -87,7 +87,7 @@ test "a summary of another shape is refused" {
   expect "{LoadError.wrong_shape(shape)}" == "the summary was saved with 256 bits and 3 hashes"
 }
 
-test "a summary that no keys could give is refused, even with a good checksum" {
+test "a summary that would break the index is refused, even with a good checksum" {
   full = List.filled(4, u64.max_value())
   forged = each(
     SavedSummary { shape, bounds: Bounds { low: [2], high: [1] }, words: full },
