@@ -1,41 +1,51 @@
 # Notes
 
 ## Open questions about the spec
-- **What is a key?** The spec doesn't say. Here it's any bytes, ordered byte by byte.
-- **What makes batches similar?** Here it's the keys that they seem to share, and after that how
-  near their bounds are.
-- **How much should a put pay for grouping?** Here it's a limited search, and batches aren't regrouped
-  later. So a large archive is grouped poorly if all its batches have the same least and greatest keys,
-  and less well if a few have very wide bounds. Comparing with every low branch would do better, but a
-  put's time would then grow with the archive.
-- **Must a removal be quick if thousands of batches have the same least key?** Here it costs up to a
-  lookup of that key. Avoiding that means keeping track of where each batch is.
-- **How saturated is too saturated?** Here a branch is flagged once its filter lets through half of
-  the keys that it doesn't hold. The caller can choose another share.
-- **Should a filter for very few keys meet its rate?** `Shape.for_keys` uses the usual formula, which
-  for one key lets through 1.7 times the default rate. An exact one would change most shapes, and the
-  summaries that were saved with them would be refused.
-- **Should the index be saved?** The spec doesn't ask for it. The package touches no files, but a
-  summary can be turned into bytes and back, so an index can be rebuilt without the keys.
+None. The owner has settled the earlier ones, and the answers are with the other rules below.
 
 ## Rules that must always hold
-1. A batch that holds my key is always among the candidates.
+1. A batch that holds my key is always among the candidates, however its summary was cut, added to,
+   combined or saved.
 2. The candidates are exactly the batches that I'd find by testing each one's own summary, and none
    is named twice.
 3. After any insertion, replacement or removal, each parent's filter is the union of its children's.
+   A batch's own filter and bounds are the union of its parts'.
 4. Registering, replacing or removing one batch never loses or changes another, and a batch that I
    removed or replaced never comes back.
 5. The tree stays balanced, in whatever order batches come and go.
 6. The report flags every branch that's too saturated, and no other.
+7. Parts never give a candidate that the same keys in a plain summary wouldn't.
+8. No part ever grows past the part size, and the parts cut from keys given all at once never overlap.
 
 ## Other rules that a user would notice
 - A batch with no keys is registered, but is never a candidate and isn't in the tree or the report.
 - A name or a key may be empty. Both are compared byte by byte, with no folding of case or accents.
-- The bounds are two real keys of each batch, so they can be read from the index and from a saved
+- The bounds are two real keys of each part, so they can be read from the index and from a saved
   summary.
-- A printed report has the names as they are, even if they hold commas or line breaks.
 - A branch is flagged for its filter alone, even if its bounds still rule most keys out.
+- A batch is flagged for the greatest sum of the rates of parts whose bounds all cover one key, however
+  full its overall filter is. That sum may be more than 1.
+- A part that's combined in is never cut, so it may arrive with more keys than the part size, or with
+  an unknown count. Nothing joins it after that.
+- A part's count isn't always its number of different keys. It leaves out a key that the part already
+  let through, even falsely, and counts twice a key that two joined parts both had.
 - How batches are grouped, and so the report and `lookup_cost`, depends on the order of the changes.
   The candidates don't.
 - A key's hash is fixed and isn't secret, so saved summaries stay valid. Someone who chooses keys can
   cause false candidates, but can't hide a batch.
+
+### Settled by the owner
+- A key is any bytes, ordered byte by byte.
+- Batches are similar by the keys that they seem to share, and after that by how near their bounds are.
+- A put does a limited search for its group, and batches aren't regrouped later. So a large archive is
+  grouped poorly if all its batches have the same least and greatest keys, and less well if a few have
+  very wide bounds.
+- A removal costs up to a lookup of the batch's least key, even if thousands of batches have that key.
+- A branch is flagged once its filter lets through half of the keys that it doesn't hold. The caller
+  can choose another share.
+- `Shape.for_keys` uses the usual formula, though for one key that lets through 1.7 times the default
+  rate.
+- The index isn't saved, and the package touches no files. A summary can be turned into bytes and back,
+  so an index can be rebuilt without the keys.
+- A forged summary needn't be detected.
+- A printed report has the names as they are, even if they hold commas or line breaks.
