@@ -29,6 +29,7 @@ pub type ShapeError = filters.ShapeError
 pub type Filter = filters.Filter
 pub type Bounds = summaries.Bounds
 pub type Summary = summaries.Summary
+pub type Part = summaries.Part
 pub type LoadError = summaries.LoadError
 pub type Report = reports.Report
 pub type SaturatedBranch = reports.SaturatedBranch

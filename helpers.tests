@@ -1,6 +1,27 @@
-import ./filter { Filter }
+import ./filter { Count, Filter, Shape }
 import ./report { report_on }
+import ./summary { Summary }
 import ./tree { Branch, Tree }
+
+// This filter is no help, so only bounds rule keys out.
+pub const one_bit = Shape { bits: 1, hashes: 1 }
+
+// Returns a summary of keys that were added one at a time.
+pub fn added_singly(shape: Shape, keys: [Text], part_size: Count?) -> Summary {
+  var summary = Summary.new(shape, part_size)
+  for key in keys { summary.add(key) }
+  summary
+}
+
+// Writes each part as its bounds and its count, as in "b-d (2), k-k (unknown)".
+pub fn parts_of(summary: Summary) -> Text {
+  summary.parts()
+    .map(part => {
+      count = part.count.map(known => "{known}") else "unknown"
+      "{part.bounds.low.utf8_lossy()}-{part.bounds.high.utf8_lossy()} ({count})"
+    })
+    .join(", ")
+}
 
 // Checks the rules of a whole tree, and returns the names of its batches, sorted.
 pub fn check_tree(tree: Tree) -> List<Text> {

@@ -1,27 +1,33 @@
-// All that's kept of a set of keys: its bounds and its filter.
+// All that's kept of a set of keys: its bounds, its filter and its parts.
 
-part summary_bytes
+part summary_bytes, summary_parts
 
-import ./filter { Filter, Shape, hash_of, words_read_back }
+import ./filter { Count, Filter, Shape, hash_of, words_read_back }
 
 // The least and the greatest of some keys, in the order of their bytes.
 pub data Bounds { low: List<u8>, high: List<u8> }
 
+// Its own bounds and filter are the union of its parts'.
 pub type Summary {
   pub readonly bounds: Bounds?,  // A summary of no keys has none.
   pub readonly filter: Filter,
+  pub readonly part_size: Count?,  // A plain summary has none.
+  // The parts are only stored if there are two or more. A lone part has the summary's own bounds
+  // and filter, so just its count is kept.
+  several: List<Part> = [],
+  lone_count: Count? = none,
 }
   // A lookup of its least key finds it, which is how the tree finds a batch to remove.
   claim if @bounds is some(known) {
     known.low <= known.high and @filter.may_hold(hash_of(known.low))
   }
 
-// Returns a summary of no keys.
-pub fn Summary.new(shape: Shape) -> Summary {
+// Returns a summary of no keys. With a part size, it will keep them in parts of up to that many.
+pub fn Summary.new(shape: Shape, part_size: Count? = none) -> Summary {
   claim result.filter.shape == shape and result.bounds is none
   claim every mark: Mark { not result.has(mark) }
 
-  Summary { bounds: none, filter: Filter.new(shape) }
+  Summary { bounds: none, filter: Filter.new(shape), part_size }
 }
 
 pub fn Summary.of(shape: Shape, keys: [Text]) -> Summary {
@@ -37,6 +43,8 @@ pub fn Summary.of(shape: Shape, keys: [Text]) -> Summary {
   summary
 }
 
+// Adds a key to the last part, or to a new one if that's full. Nothing changes if the last part
+// already lets it through.
 pub fn Summary.add(edit self, key: [u8]) {
   claim @filter.shape == old @filter.shape and @may_hold(key)
   claim every other: List<u8> {
@@ -47,18 +55,24 @@ pub fn Summary.add(edit self, key: [u8]) {
     @has(mark) == ((old self).has(mark) or leaves(@filter.shape, key, mark))
   }
 
+  if @part_size is some(part_size) { return @add_to_parts(key, part_size) }
   widen(edit @bounds, key, key)
   @filter.add(hash_of(key))
 }
 
-// Makes this a summary of the other's keys too.
+// Makes this a summary of the other's keys too. Each of the other's parts joins the last one here
+// if there's room, as there always is in a plain summary, and otherwise goes at the end.
 pub fn Summary.add_all(edit self, other: Summary) {
   require other.filter.shape == @filter.shape
   claim @filter.shape == old @filter.shape
   claim every mark: Mark { @has(mark) == ((old self).has(mark) or other.has(mark)) }
 
-  if other.bounds is some(bounds) { widen(edit @bounds, bounds.low, bounds.high) }
-  @filter.add_all(other.filter)
+  if @part_size is some(part_size) {
+    for part in other.parts() { @add_part(part, part_size) }
+  } else {
+    if other.bounds is some(bounds) { widen(edit @bounds, bounds.low, bounds.high) }
+    @filter.add_all(other.filter)
+  }
 }
 
 // Returns false only if the key was never added.
@@ -66,7 +80,10 @@ pub fn Summary.may_hold(self, key: [u8]) -> Bool { @admits(key, hash_of(key)) }
 
 // Does the same for a caller that has already hashed the key.
 internal fn Summary.admits(self, key: [u8], hash: u64) -> Bool {
-  @bounds is some(bounds) and bounds.low <= key <= bounds.high and @filter.may_hold(hash)
+  @bounds is some(bounds)
+    and bounds.low <= key <= bounds.high
+    and @filter.may_hold(hash)
+    and (@several.is_empty() or @several.any(part => part.admits(key, hash)))
 }
 
 fn widen(edit bounds: Bounds?, low: [u8], high: [u8]) {
@@ -78,12 +95,12 @@ fn widen(edit bounds: Bounds?, low: [u8], high: [u8]) {
     reaches(bounds, key) == (reaches(old bounds, key) or key <= high)
   }
 
-  if edit bounds is some(known) {
-    if low < known.low { known.low = low }
-    if high > known.high { known.high = high }
-  } else {
-    bounds = Bounds { low, high }
-  }
+  if edit bounds is some(known) { known.widen(low, high) } else { bounds = Bounds { low, high } }
+}
+
+fn Bounds.widen(edit self, low: [u8], high: [u8]) {
+  if low < @low { @low = low }
+  if high > @high { @high = high }
 }
 
 // A mark is one thing that a summary can say: that a bit is set, that it has a key no greater than

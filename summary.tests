@@ -1,5 +1,6 @@
 import codec
 import tasks
+import ./helpers { added_singly }
 
 const shape = Shape { bits: 256, hashes: 3 }
 const wide = Shape { bits: 1 << 17, hashes: 3 }
@@ -115,13 +116,16 @@ test "a summary that was read back takes no more memory as keys are added" {
 
 type Edit = add | add_all | reload | duplicate
 
-test "a summary takes one filter's memory, however it was made" (edits: [Edit; 5]) {
+test "a summary of one part takes one filter's memory, however it was made" (edits: [Edit; 5]) {
+  part_size: Count? = each(none, 150)  // These keys all fit in one part.
   expect_one_filter_each(n => {
-    var summary = Summary.new(wide)
+    var summary = Summary.new(wide, part_size)
     for nth, change in edits {
       match change {
         :add => summary.add("{n}/{nth}")
-        :add_all => summary.add_all(Summary.of(wide, List.filled_by(30, key => "{n}/{nth}/{key}")))
+        :add_all => summary.add_all(
+          added_singly(wide, List.filled_by(30, key => "{n}/{nth}/{key}"), part_size)
+        )
         :reload => summary = Summary.from_bytes(wide, summary.to_bytes())
         :duplicate => summary = copy summary
       }

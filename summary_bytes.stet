@@ -52,7 +52,7 @@ pub fn Summary.from_bytes(shape: Shape, input: [u8]) -> Summary fails LoadError 
     if bounds.low > bounds.high or not filter.may_hold(hash_of(bounds.low)) { fail :damaged }
   }
 
-  Summary { bounds: saved.bounds, filter }
+  Summary { bounds: saved.bounds, filter, part_size: none }
 }
 
 // What `to_bytes` wrote is never refused, and has the same bounds and bits when it's read back.
