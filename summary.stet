@@ -30,14 +30,29 @@ pub fn Summary.new(shape: Shape, part_size: Count? = none) -> Summary {
   Summary { bounds: none, filter: Filter.new(shape), part_size }
 }
 
-pub fn Summary.of(shape: Shape, keys: [Text]) -> Summary {
+// Returns a summary of these keys. With a part size, they're sorted, rid of repeats and cut into
+// runs of that many, so that no two parts overlap.
+pub fn Summary.of(shape: Shape, keys: [Text], part_size: Count? = none) -> Summary {
   claim result.filter.shape == shape
   claim every key in keys { result.may_hold(key) }
   claim every mark: Mark {
     result.has(mark) == any key in keys { leaves(shape, key, mark) }
   }
 
-  var summary = Summary.new(shape)
+  summarize(shape, keys.map(key => key.bytes), part_size)
+}
+
+// Does the same for keys that needn't be text.
+pub fn Summary.of_byte_keys(shape: Shape, keys: [List<u8>], part_size: Count? = none) -> Summary {
+  summarize(shape, keys.map(key => key[..]), part_size)
+}
+
+fn summarize(shape: Shape, take keys: List<[u8]>, part_size: Count?) -> Summary {
+  // Once they're in order, `add` skips a key only if it's a repeat, since any other is past the
+  // last part's bounds.
+  if part_size is not none { keys.sort() }
+
+  var summary = Summary.new(shape, part_size)
   for key in keys { summary.add(key) }
 
   summary

@@ -16,8 +16,8 @@ test "a key that only an earlier part lets through is added again" {
 }
 
 test "parts join if their counts fit, and never if either is unknown" {
-  var summary = added_singly(one_bit, ["a", "b", "c", "d"], 3)
-  summary.add_all(added_singly(one_bit, ["v", "w", "x"], 2))
+  var summary = Summary.of(one_bit, ["a", "b", "c", "d"], 3)
+  summary.add_all(Summary.of(one_bit, ["v", "w", "x"], 2))
   expect parts_of(summary) == "a-c (3), d-w (3), x-x (1)" and summary.part_size == 3
 
   summary.add_all(Summary.of(one_bit, ["k"]))
@@ -29,14 +29,111 @@ test "parts join if their counts fit, and never if either is unknown" {
 
 test "a plain summary stays plain, whatever is combined into it" {
   var summary = Summary.of(one_bit, ["k"])
-  summary.add_all(added_singly(one_bit, ["a", "b", "c", "d"], 3))
+  summary.add_all(Summary.of(one_bit, ["a", "b", "c", "d"], 3))
   expect summary.part_size is none and parts_of(summary) == "a-k (unknown)"
   expect summary.to_bytes() == Summary.of(one_bit, ["a", "b", "c", "d", "k"]).to_bytes()
 }
 
 test "a part that's larger than the part size is taken whole, and doesn't grow" {
-  var summary = added_singly(one_bit, ["k"], 2)
-  summary.add_all(added_singly(one_bit, ["a", "b", "c"], 3))
+  var summary = Summary.of(one_bit, ["k"], 2)
+  summary.add_all(Summary.of(one_bit, ["a", "b", "c"], 3))
   summary.add("z")
   expect parts_of(summary) == "k-k (1), a-c (3), z-z (1)"
+}
+
+test "keys given at once are sorted, rid of repeats and cut" {
+  keys: List<Text> = ["m", "b", "x", "d", "b", "p"]
+  expect parts_of(Summary.of(one_bit, keys, 2)) == "b-d (2), m-p (2), x-x (1)"
+  expect parts_of(Summary.of(one_bit, keys, each(5, 6, 1 << 56))) == "b-x (5)"
+  expect parts_of(Summary.of(one_bit, ["é", "z", "", "z", ""], 1)) == "- (1), z-z (1), é-é (1)"
+  expect parts_of(Summary.of(one_bit, [], 2)) == ""
+}
+
+// The model follows the ticket's words, and keeps each part's keys.
+type Model { shape: Shape, part_size: Count?, parts: List<ModelPart> = [] }
+type ModelPart { keys: List<List<u8>>, count: Int? }
+
+fn Model.of(shape: Shape, keys: [List<u8>], part_size: Count?) -> Model {
+  var model = Model { shape, part_size }
+  for run in Set.of(keys).keys().sorted().chunks(part_size else Int.max_value()) {
+    model.parts.push(ModelPart { keys: run, count: part_size.map(_ => run.size) })
+  }
+
+  model
+}
+
+fn Model.add(edit self, key: List<u8>) {
+  if @parts.last() is some(last) and plain_summary(@shape, last.keys).may_hold(key) { return }
+  @add_part(ModelPart { keys: [key], count: 1 })
+}
+
+fn Model.add_part(edit self, part: ModelPart) {
+  if @part_size is none {
+    @parts = [ModelPart { keys: @parts.flat_map(own => own.keys) + part.keys, count: none }]
+  } else if edit @parts.last() is some(last)
+      and (last.count, part.count, @part_size) is (some(ours), some(theirs), some(limit))
+      and ours + theirs <= limit {
+    last.keys.extend(part.keys)
+    last.count = ours + theirs
+  } else {
+    @parts.push(part)
+  }
+}
+
+fn plain_summary(shape: Shape, keys: [List<u8>]) -> Summary { Summary.of_byte_keys(shape, keys) }
+
+// Compares a summary that was given these keys with its model, and with a plain summary of them.
+fn expect_agrees(summary: Summary, model: Model, given: [List<u8>]) {
+  parts = summary.parts()
+  expected = model.parts.map(part => plain_summary(model.shape, part.keys))
+  expect summary.part_size == model.part_size and parts.size == expected.size
+  for at, part in parts {
+    expect part.count == model.parts[at].count and part.bounds == expected[at].bounds
+    expect part.filter.shape == model.shape and part.filter.words() == expected[at].filter.words()
+  }
+
+  plain = plain_summary(model.shape, given)
+  expect summary.bounds == plain.bounds and summary.filter.words() == plain.filter.words()
+  expect given.all(key => summary.may_hold(key))
+  for n in 0..16 {
+    key = key_of(n)
+    expect summary.may_hold(key) == expected.any(part => part.may_hold(key))
+    expect plain.may_hold(key) or not summary.may_hold(key)
+  }
+}
+
+type Few = Int where 0 <= it < 16
+type SmallSize = Int where 1 <= it <= 5
+type Step = add(Few) | combine(List<Few>, SmallSize?)
+
+// The keys include an empty one, prefixes of each other and bytes that aren't text.
+fn key_of(n: Few) -> List<u8> { List.filled(n % 4, u8(n / 4 * 85)) }
+
+test "parts agree with a model, however they're cut, added to and combined" (
+  first: [Few],
+  part_size: SmallSize?,
+  steps: [Step],
+  bits: Few,
+) {
+  var given = first.map(n => key_of(n))
+  var model = Model.of(Shape { bits: 1 + bits * bits, hashes: 2 }, given, part_size)
+  var summary = Summary.of_byte_keys(model.shape, given, part_size)
+  expect_agrees(summary, model, given)
+  for step in steps {
+    match step {
+      :add(n) => {
+        summary.add(key_of(n))
+        model.add(key_of(n))
+        given.push(key_of(n))
+      }
+      :combine(numbers, other_size) => {
+        keys = numbers.map(n => key_of(n))
+        summary.add_all(Summary.of_byte_keys(model.shape, keys, other_size))
+        for part in Model.of(model.shape, keys, other_size).parts { model.add_part(part) }
+        given.extend(keys)
+      }
+    }
+
+    expect_agrees(summary, model, given)
+  }
 }
