@@ -1,6 +1,6 @@
 import codec
 import tasks
-import ./helpers { added_singly }
+import ./helpers { added_singly, one_bit }
 
 const shape = Shape { bits: 256, hashes: 3 }
 const wide = Shape { bits: 1 << 17, hashes: 3 }
@@ -60,26 +60,31 @@ test "a large summary with long keys and many hashes is saved as the first versi
 }
 
 test "a flipped bit or a short read is refused" {
-  saved = Summary.of(shape, ["crane", "heron"]).to_bytes()
+  summary = each(
+    Summary.of(shape, ["crane", "heron"]),
+    added_singly(one_bit, ["m", "d", "f", "t", "e", "b"], 3),
+  )
+
+  saved = summary.to_bytes()
   for at in 0..saved.size {
-    expect Summary.from_bytes(shape, saved[..at]) fails :damaged
+    expect Summary.from_bytes(summary.filter.shape, saved[..at]) fails :damaged
     for bit in 0..8 {
       var flipped = copy saved
       flipped[at] ^= u8(1 << bit)
-      expect Summary.from_bytes(shape, flipped) fails :damaged
+      expect Summary.from_bytes(summary.filter.shape, flipped) fails :damaged
     }
   }
 }
 
 test "a flipped bit is refused anywhere in a large summary" (at: u16, bit: u8) {
-  saved = Summary.of(wide, List.filled_by(100, n => "{n}")).to_bytes()
+  saved = Summary.of(wide, List.filled_by(100, n => "{n}"), each(none, 40)).to_bytes()
   var flipped = copy saved
   flipped[saved.size - 1 - Int(at) % saved.size] ^= u8(1 << (bit % 8))
   expect Summary.from_bytes(wide, flipped) fails :damaged
 }
 
 test "a summary of another shape is refused" {
-  saved = Summary.of(shape, ["crane"]).to_bytes()
+  saved = Summary.of(shape, ["crane"], each(none, 2)).to_bytes()
   expect Summary.from_bytes(Shape { bits: 256, hashes: 4 }, saved) fails :wrong_shape(Shape {
     bits: 256,
     hashes: 3,
@@ -94,9 +99,24 @@ test "a summary that would break the index is refused, even with a good checksum
     SavedSummary { shape, bounds: Bounds { low: [2], high: [1] }, words: full },
     SavedSummary { shape, bounds: Bounds { low: [1], high: [2] }, words: [] },
     SavedSummary { shape, bounds: Bounds { low: [1], high: [2] }, words: full + [1] },
+    SavedSummary { shape, bounds: none, words: full },
   )
 
   expect Summary.from_bytes(shape, with_checksum(bytes.encode(forged))) fails :damaged
+}
+
+test "so is one with a part that would" {
+  full = List.filled(4, u64.max_value())
+  good = SavedPart { bounds: Bounds { low: [1], high: [2] }, words: full, count: 2 }
+  bad = each(
+    SavedPart { ..good, bounds: Bounds { low: [2], high: [1] } },
+    SavedPart { ..good, words: [] },
+    SavedPart { ..good, words: full + [1] },
+  )
+
+  forged = SavedParts { shape, part_size: 2, parts: each([bad], [good, bad], [bad, good]) }
+  saved = with_checksum(bytes.encode(forged), is_inverted: true)
+  expect Summary.from_bytes(shape, saved) fails :damaged
 }
 
 // Keeps 40 summaries in the memory of 48 filters, which leaves some over for making them.

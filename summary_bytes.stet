@@ -7,6 +7,8 @@ import bytes { Bytes }
 import xxh
 
 data SavedSummary is Bytes { shape: Shape, bounds: Bounds?, words: List<u64> }
+data SavedParts is Bytes { shape: Shape, part_size: Count, parts: List<SavedPart> }
+data SavedPart { bounds: Bounds, words: List<u64>, count: Count? }
 
 const checksum_size = 8
 
@@ -23,36 +25,74 @@ LoadError is Shown {
 }
 
 pub fn Summary.to_bytes(self) -> List<u8> {
-  with_checksum(bytes.encode(SavedSummary {
-    shape: @filter.shape,
-    bounds: @bounds,
-    words: @filter.words(),
-  }))
+  shape = @filter.shape
+  if @part_size is some(part_size) {
+    saved = SavedParts { shape, part_size, parts: @parts().map(part => part.saved()) }
+    with_checksum(bytes.encode(saved), is_inverted: true)
+  } else {
+    with_checksum(bytes.encode(SavedSummary { shape, bounds: @bounds, words: @filter.words() }))
+  }
 }
 
-// One flipped bit could hide a key for good, and nothing else would show it.
-fn with_checksum(take body: List<u8>) -> List<u8> {
+fn Part.saved(self) -> SavedPart {
+  SavedPart { bounds: @bounds, words: @filter.words(), count: @count }
+}
+
+// One flipped bit could hide a key for good, and nothing else would show it. A plain summary's
+// bytes have no tag, so an inverted checksum is what says that the body is a SavedParts.
+fn with_checksum(take body: List<u8>, is_inverted: Bool = false) -> List<u8> {
   checksum = xxh.xxh64(body)
-  body.put_le64(checksum)
+  body.put_le64(if is_inverted { ~checksum } else { checksum })
   body
 }
 
-// Reads what `to_bytes` wrote for a summary of this shape.
+// Reads what `to_bytes` wrote for a summary of this shape, with any part size or none.
 pub fn Summary.from_bytes(shape: Shape, input: [u8]) -> Summary fails LoadError {
   claim if succeeds { result.filter.shape == shape }
 
   checksum = input.le64(input.size - checksum_size) else fail :damaged
   body = input[..input.size - checksum_size]
-  if xxh.xxh64(body) != checksum { fail :damaged }
+  expected = xxh.xxh64(body)
+  if checksum == expected {
+    load_plain(shape, bytes.try_decode<SavedSummary>(body) else fail :damaged)
+  } else if checksum == ~expected {
+    load_parts(shape, bytes.try_decode<SavedParts>(body) else fail :damaged)
+  } else {
+    fail :damaged
+  }
+}
 
-  saved = bytes.try_decode<SavedSummary>(body) else fail :damaged
+fn load_plain(shape: Shape, take saved: SavedSummary) -> Summary fails LoadError {
   if saved.shape != shape { fail :wrong_shape(saved.shape) }
-  filter = Filter.of_words(shape, saved.words) else fail :damaged
-  if saved.bounds is some(bounds) {
-    if bounds.low > bounds.high or not filter.may_hold(hash_of(bounds.low)) { fail :damaged }
+  bounds = saved.bounds else {
+    if not saved.words.is_empty() { fail :damaged }  // These bits would be in no part.
+    return Summary.new(shape)
   }
 
-  Summary { bounds: saved.bounds, filter, part_size: none }
+  Summary {
+    filter: load_filter(shape, bounds, saved.words) else fail :damaged,
+    bounds,
+    part_size: none,
+  }
+}
+
+fn load_parts(shape: Shape, saved: SavedParts) -> Summary fails LoadError {
+  if saved.shape != shape { fail :wrong_shape(saved.shape) }
+
+  var summary = Summary.new(shape, saved.part_size)
+  for part in saved.parts {
+    filter = load_filter(shape, part.bounds, part.words) else fail :damaged
+    summary.push_part(Part { bounds: part.bounds, filter, count: part.count })
+  }
+
+  summary
+}
+
+// Returns none unless the part would let its least key through, since a batch is removed by that.
+fn load_filter(shape: Shape, bounds: Bounds, take words: List<u64>) -> Filter? {
+  filter = try Filter.of_words(shape, words)
+  if bounds.low > bounds.high or not filter.may_hold(hash_of(bounds.low)) { return none }
+  filter
 }
 
 // What `to_bytes` wrote is never refused, and has the same bounds and bits when it's read back.

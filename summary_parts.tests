@@ -1,3 +1,4 @@
+import codec
 import ./helpers { added_singly, one_bit, parts_of }
 
 test "a summary of no keys has no parts" {
@@ -47,6 +48,31 @@ test "keys given at once are sorted, rid of repeats and cut" {
   expect parts_of(Summary.of(one_bit, keys, each(5, 6, 1 << 56))) == "b-x (5)"
   expect parts_of(Summary.of(one_bit, ["é", "z", "", "z", ""], 1)) == "- (1), z-z (1), é-é (1)"
   expect parts_of(Summary.of(one_bit, [], 2)) == ""
+}
+
+test "a loaded summary goes on as the original would" {
+  saved = added_singly(one_bit, ["m", "d", "f", "t", "e", "b"], 3).to_bytes()
+  var summary = Summary.from_bytes(one_bit, saved)
+  summary.add("z")
+  summary.add("m")
+  expect parts_of(summary) == "d-t (3), b-z (2)"
+}
+
+// If this fails then summaries that users have saved would be lost, so don't just update it.
+test "parts that the first version with them saved still load" {
+  shape = Shape { bits: 64, hashes: 2 }
+  saved = try codec.from_hex(
+    "83e5440f8318fc821b8d8cfd18400202a3035e9745e43df682d0252084456372616e65446775"
+      + "6c6c02eb01000009000800000482d0252084456865726f6e456865726f6e01eb010000000802"
+      + "00000082d02520844361756b4361756be0eb0100004000000000803c0f3c58d543b000"
+  )
+  var summary = Summary.of(shape, ["crane", "gull", "heron"], 2)
+  summary.add_all(Summary.of(shape, ["auk"]))
+  expect codec.hex(summary.to_bytes()) == codec.hex(saved)
+
+  loaded = Summary.from_bytes(shape, saved)
+  expect parts_of(loaded) == "crane-gull (2), heron-heron (1), auk-auk (unknown)"
+  expect loaded.part_size == 2 and loaded.may_hold(each("auk", "crane", "gull", "heron"))
 }
 
 // The model follows the ticket's words, and keeps each part's keys.
@@ -104,12 +130,12 @@ fn expect_agrees(summary: Summary, model: Model, given: [List<u8>]) {
 
 type Few = Int where 0 <= it < 16
 type SmallSize = Int where 1 <= it <= 5
-type Step = add(Few) | combine(List<Few>, SmallSize?)
+type Step = add(Few) | combine(List<Few>, SmallSize?) | reload
 
 // The keys include an empty one, prefixes of each other and bytes that aren't text.
 fn key_of(n: Few) -> List<u8> { List.filled(n % 4, u8(n / 4 * 85)) }
 
-test "parts agree with a model, however they're cut, added to and combined" (
+test "parts agree with a model, however they're cut, added to, combined and saved" (
   first: [Few],
   part_size: SmallSize?,
   steps: [Step],
@@ -132,6 +158,7 @@ test "parts agree with a model, however they're cut, added to and combined" (
         for part in Model.of(model.shape, keys, other_size).parts { model.add_part(part) }
         given.extend(keys)
       }
+      :reload => summary = Summary.from_bytes(model.shape, summary.to_bytes())
     }
 
     expect_agrees(summary, model, given)
