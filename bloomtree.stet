@@ -35,7 +35,7 @@ pub type Report = reports.Report
 pub type SaturatedBranch = reports.SaturatedBranch
 
 // The map and the tree share each batch, so its filter is only stored once.
-pub type Index { batches: Map<Text, Frozen<Batch>>, tree: Tree }
+pub type Index { batches: Map<Text, Frozen<Batch>>, tree: Tree, pub readonly part_size: Count? }
   claim every name, batch in @batches {
     batch.name == name and batch.summary.filter.shape == @tree.shape()
   }
@@ -60,12 +60,13 @@ WrongShape is Shown {
   }
 }
 
-// Returns an empty index, all of whose filters will have this shape.
-pub fn Index.new(shape: Shape) -> Index {
-  claim result.shape() == shape
+// Returns an empty index, all of whose filters will have this shape. With a part size, `put` cuts
+// each batch's keys into parts of up to that many, each with its own bounds and filter.
+pub fn Index.new(shape: Shape, part_size: Count? = none) -> Index {
+  claim result.shape() == shape and result.part_size == part_size
   claim every name: Text { result.summary(name) is none }
 
-  Index { batches: Map(), tree: Tree.new(shape) }
+  Index { batches: Map(), tree: Tree.new(shape), part_size }
 }
 
 pub fn Index.shape(self) -> Shape { @tree.shape() }
@@ -98,14 +99,14 @@ pub fn Index.summary(self, name: Str) -> read Summary? {
 // Registers a batch with its keys. It replaces any batch that has the same name.
 pub fn Index.put(edit self, name: Str, keys: [Text]) {
   claim @summary(name) is some(own) and every key in keys { own.may_hold(key) }
-  claim @summary(name) is some(own) and identical(own, Summary.of(@shape(), keys))
+  claim @summary(name) is some(own) and identical(own, Summary.of(@shape(), keys, @part_size))
   claim @only_differs_in(old self, name)
 
-  @register(name, Summary.of(@shape(), keys))
+  @register(name, Summary.of(@shape(), keys, @part_size))
 }
 
 // Does the same with a summary that the caller has built, which suits keys that aren't text or that
-// are read a few at a time.
+// are read a few at a time. The summary keeps its own parts, whatever the index's part size is.
 pub fn Index.put_summary(edit self, name: Str, take summary: Summary) fails WrongShape {
   claim fails == ((old summary).filter.shape != (old self).shape())
   claim if fails WrongShape(wrong) {
@@ -207,7 +208,7 @@ pub fn Index.report(self, threshold: F64 = 0.5) -> Report {
 
 // Whether the index is as it was before, apart from the batch with this name.
 pub spec fn Index.only_differs_in(self, before: Index, name: Str) -> Bool {
-  @shape() == before.shape() and every other: Text {
+  @shape() == before.shape() and @part_size == before.part_size and every other: Text {
     other == name or identical(@summary(other), before.summary(other))
   }
 }

@@ -1,7 +1,7 @@
 import random
 import sim
 import tasks
-import ./helpers { check_report, check_tree, lowest_groups }
+import ./helpers { added_singly, check_report, check_tree, lowest_groups, one_bit, parts_of }
 
 fn birds() -> Index {
   var index = Index.new(Shape.for_keys(1000))
@@ -80,6 +80,36 @@ test "a copy of an index doesn't change with it" {
   expect before.candidates("gull") == ["march"] and index.candidates("gull") == []
 }
 
+test "a batch in parts is one batch, and isn't a candidate between them" {
+  keys: List<Text> = ["m", "b", "x", "d", "b", "p"]
+  var index = Index.new(one_bit, part_size: 2), plain = Index.new(one_bit)
+  index.put("one", keys)
+  plain.put("one", keys)
+  expect parts_of(try index.summary("one")) == "b-d (2), m-p (2), x-x (1)"
+  expect index.size() == 1 and index.names() == ["one"] and index.lookup_cost("c") == 2
+  for key in ["c", "n", "x"] { expect index.candidates(key) == ["one"] }
+  for key in ["a", "e", "q", "y"] { expect index.candidates(key) == [] }
+  for key in ["c", "e", "n", "q", "x"] { expect plain.candidates(key) == ["one"] }
+
+  index.put("one", ["e"])
+  expect index.candidates("e") == ["one"]
+  for key in ["c", "n", "x"] { expect index.candidates(key) == [] }
+
+  index.put("one", [])
+  expect index.names() == ["one"] and parts_of(try index.summary("one")) == ""
+}
+
+test "a summary is registered as it is, whatever the index's part size" {
+  var index = Index.new(one_bit, each(none, 1, 100))
+  index.put_summary("two", added_singly(one_bit, ["m", "d", "f", "t", "e", "b", "z", "m"], 3))
+  expect parts_of(try index.summary("two")) == "d-t (3), b-z (2)"
+  expect index.candidates("f") == ["two"]
+  expect index.remove("two") and index.candidates("f") == []
+
+  index.put_summary("plain", Summary.of(one_bit, ["a", "b", "c"]))
+  expect parts_of(try index.summary("plain")) == "a-c (unknown)"
+}
+
 // The model keeps every batch's keys.
 type Model = Map<Text, List<Text>>
 
@@ -89,7 +119,7 @@ fn expect_agrees(index: Index, model: Model, keys: [Text]) {
   expect check_tree(index.tree) == names.filter(name => not model[name].is_empty())
   for sixteenths in [1, 4, 8, 16] { check_report(index.tree, sixteenths) }
 
-  own = names.map(name => (name, Summary.of(index.shape(), model[name])))
+  own = names.map(name => (name, Summary.of(index.shape(), model[name], index.part_size)))
   for key in keys {
     found = index.candidates(key)
     expect names.all(name => found.has(name) or not model[name].has(key))
@@ -101,7 +131,7 @@ type Few = Int where 0 <= it < 24
 type Step = put(Few, List<Few>) | reload(Few) | remove(Few)
 
 test "it agrees with a map of every batch's keys" (steps: [Step], bits: Few) {
-  var index = Index.new(Shape { bits: 1 + 4 * bits, hashes: 2 }), model = Model()
+  var index = Index.new(Shape { bits: 1 + 4 * bits, hashes: 2 }, each(none, 2)), model = Model()
   for step in steps {
     match step {
       :put(name, keys) => {
@@ -123,7 +153,7 @@ test "it agrees with a map of every batch's keys" (steps: [Step], bits: Few) {
 // Generated steps seldom build more than two levels.
 test "it still agrees as a deep tree grows, churns and shrinks" {
   var rng = random.new(each(1, 2, 3))
-  var index = Index.new(Shape { bits: 200, hashes: 2 }), model = Model(), tallest = 0
+  var index = Index.new(Shape { bits: 200, hashes: 2 }, each(none, 2)), model = Model(), tallest = 0
   for percent_removed in [5, 50, 95] {
     for turn in 0..1800 {
       name = "{rng.below(700)}"

@@ -31,6 +31,7 @@ pub fn check_tree(tree: Tree) -> List<Text> {
 
 // Checks the rules of a branch and of all that's below it, and returns the names of its batches.
 pub fn check_branch(branch: Branch) -> List<Text> {
+  expect branch.summary.part_size is none
   summaries = branch.children.map(child => copy child.summary())
   for bit in 0..branch.summary.filter.shape.bits {
     expect branch.summary.filter.has_bit(bit) == summaries.any(each => each.filter.has_bit(bit))
