@@ -186,8 +186,9 @@ pub fn Index.lookup_cost(self, key: [u8]) -> Int {
   @tree.root.search(key, filters.hash_of(key), edit found)
 }
 
-// Flags each branch and batch whose filter lets through at least this share of the keys that it
-// doesn't hold. The cure is a shape with more bits.
+// Flags each branch whose filter lets through at least this share of the keys that it doesn't hold,
+// and each batch whose summary's `false_positive_rate` is at least that. The cure is a shape with
+// more bits, or for a batch, smaller parts that don't overlap.
 pub fn Index.report(self, threshold: F64 = 0.5) -> Report {
   require 0.0 < threshold <= 1.0
   claim reports.is_true_report(result, @tree, threshold)
@@ -198,7 +199,7 @@ pub fn Index.report(self, threshold: F64 = 0.5) -> Report {
     result.saturated_batches.has(name)
       == (@summary(name) is some(own)
         and own.bounds is not none
-        and reports.is_saturated(own.filter, threshold))
+        and reports.is_saturated_batch(own, threshold))
   }
 
   proof tree_is_small(self)

@@ -64,7 +64,7 @@ pub fn check_report(tree: Tree, sixteenths: Int) {
   expect report.branch_count == branches.size
   expect report.height == 1 + (branches.map(((depth, _)) => depth).max() else 0)
 
-  expected = branches.filter(((_, branch)) => is_too_full(branch.summary.filter, sixteenths))
+  expected = branches.filter(((_, branch)) => is_too_full([branch.summary.filter], sixteenths))
   expect report.saturated_branches.map(flagged => (flagged.depth, flagged.batches))
     == expected.map(((depth, branch)) => (depth, check_branch(branch).sorted()))
 
@@ -78,7 +78,7 @@ pub fn check_report(tree: Tree, sixteenths: Int) {
   var names = List<Text>()
   for (_, branch) in branches {
     for child in branch.children {
-      if child is :leaf(batch) and is_too_full(batch.summary.filter, sixteenths) {
+      if child is :leaf(batch) and has_crowded_key(batch.summary, sixteenths) {
         names.push(batch.name)
       }
     }
@@ -87,9 +87,18 @@ pub fn check_report(tree: Tree, sixteenths: Int) {
   expect report.saturated_batches == names.sorted()
 }
 
+// Whether the parts that cover some key are too full between them. The worst key is a part's bound.
+fn has_crowded_key(summary: Summary, sixteenths: Int) -> Bool {
+  parts = summary.parts()
+  parts.flat_map(part => [part.bounds.low, part.bounds.high]).any(key => {
+    covering = parts.filter(part => part.bounds.low <= key <= part.bounds.high)
+    is_too_full(covering.map(part => part.filter), sixteenths)
+  })
+}
+
 // A stranger gets through if both of its bits are set, so the rate is the square of the fill.
-fn is_too_full(filter: Filter, sixteenths: Int) -> Bool {
-  16 * count_ones(filter).pow(2) >= sixteenths * filter.shape.bits.pow(2)
+fn is_too_full(filters: [Filter], sixteenths: Int) -> Bool {
+  16 * filters.sum(filter => count_ones(filter).pow(2)) >= sixteenths * filters[0].shape.bits.pow(2)
 }
 
 fn count_ones(filter: Filter) -> Int {

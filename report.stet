@@ -3,7 +3,7 @@
 part proofs/report
 
 import ./filter { Filter }
-import ./summary { Bounds }
+import ./summary { Bounds, Summary }
 import ./tree { Batch, Branch, Node, Tree, batches_in, max_batches, max_height }
 
 pub data Report {
@@ -12,7 +12,7 @@ pub data Report {
   height: Size,
   // Each of these comes before any that's below it.
   saturated_branches: List<SaturatedBranch>,
-  // The batches whose own filters are saturated, sorted. These turn up as false candidates.
+  // The batches whose own rates reach the threshold, sorted. These turn up as false candidates.
   saturated_batches: List<Text>,
 }
 
@@ -54,7 +54,7 @@ pub fn report_on(tree: Tree, threshold: F64) -> Report {
   claim is_true_report(result, tree, threshold)
   claim every name: Text {
     result.saturated_batches.has(name) == any batch in batches_in(tree.root.children) {
-      batch.name == name and is_saturated(batch.summary.filter, threshold)
+      batch.name == name and is_saturated_batch(batch.summary, threshold)
     }
   }
 
@@ -107,7 +107,7 @@ fn Report.add(edit self, branch: Branch, depth: Size, threshold: F64) {
 
     spec before = self
     match child {
-      :leaf(batch) => if batch.summary.filter.false_positive_rate() >= threshold {
+      :leaf(batch) => if batch.summary.false_positive_rate() >= threshold {
         @saturated_batches.push(batch.name)
       }
       :branch(below) => {
@@ -175,9 +175,14 @@ spec fn Report.gained(
     and describe(@saturated_branches[kept..], saturated(branches, threshold))
 }
 
-pub spec fn is_saturated(filter: Filter, threshold: F64) -> Bool {
+spec fn is_saturated(filter: Filter, threshold: F64) -> Bool {
   opaque
   filter.false_positive_rate() >= threshold
+}
+
+pub spec fn is_saturated_batch(summary: Summary, threshold: F64) -> Bool {
+  opaque
+  summary.false_positive_rate() >= threshold
 }
 
 spec data Placed { depth: Int, branch: Branch }
@@ -224,5 +229,5 @@ spec fn is_sorting_of(sorted: [Text], names: [Text]) -> Bool {
 spec fn names_of(batches: [Batch]) -> [Text] { batches.map(batch => batch.name) }
 
 spec fn saturated_names(batches: [Batch], threshold: F64) -> [Text] {
-  names_of(batches.filter(batch => is_saturated(batch.summary.filter, threshold)))
+  names_of(batches.filter(batch => is_saturated_batch(batch.summary, threshold)))
 }

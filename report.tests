@@ -1,5 +1,5 @@
 import ./filter { Shape, hash_of }
-import ./helpers { check_report }
+import ./helpers { added_singly, check_report }
 import ./summary { Summary }
 import ./tree { Batch }
 
@@ -62,6 +62,19 @@ test "it flags just the branches that are at or over the threshold" (
   sixteenths: Threshold,
 ) {
   tree = tree_of(Shape { bits: 128, hashes: 2 }, sizes.map(size => 1 + Int(size) % 40))
+  check_report(tree, sixteenths)
+}
+
+test "it flags just the batches whose overlapping parts add up to the threshold" (
+  contents: [[u8]],
+  sixteenths: Threshold,
+) {
+  var tree = Tree.new(Shape { bits: 16, hashes: 2 })
+  for n, keys in contents {
+    summary = added_singly(tree.shape(), keys.map(key => "{key % 20}"), 1 + n % 4)
+    if not keys.is_empty() { tree.insert(Frozen.of(Batch { name: "b{n}", summary })) }
+  }
+
   check_report(tree, sixteenths)
 }
 

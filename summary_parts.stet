@@ -2,6 +2,8 @@
 
 part of summary
 
+import math { ExactSum }
+
 // All that's kept of some of a summary's keys.
 pub type Part {
   pub readonly bounds: Bounds,
@@ -16,6 +18,35 @@ pub fn Summary.parts(self) -> List<Part> {
   bounds = @bounds else return []
   [Part { bounds, filter: @filter, count: @lone_count }]
 }
+
+// Returns the greatest sum of the rates of parts whose bounds all cover one key. Each of those
+// parts is another chance for that key to get through. The sum may be more than 1.
+pub fn Summary.false_positive_rate(self) -> F64 {
+  if @several.is_empty() { return @filter.false_positive_rate() }
+
+  var edges = List<Edge>()
+  for part in @several {
+    rate = part.filter.false_positive_rate()
+    edges.push(Edge { key: part.bounds.low, is_end: false, rate })
+    edges.push(Edge { key: part.bounds.high, is_end: true, rate })
+  }
+
+  // Starts go before ends, since parts that only touch both cover that key.
+  edges.sort_by(edge => (edge.key, edge.is_end))
+
+  // In a plain float, a part that had ended would leave its rounding error behind, and that could
+  // hide a later one that's exactly at a report's threshold.
+  var covering = ExactSum.new(), greatest = 0.0
+  for edge in edges {
+    covering.add(if edge.is_end { -edge.rate } else { edge.rate })
+    greatest = max(greatest, covering.value())
+  }
+
+  greatest
+}
+
+// The key at which a part starts or ends, and that part's rate.
+type Edge { key: [u8], is_end: Bool, rate: F64 }
 
 // Returns false only if the key isn't in this part.
 pub fn Part.may_hold(self, key: [u8]) -> Bool { @admits(key, hash_of(key)) }

@@ -1,4 +1,5 @@
 import codec
+import math
 import ./helpers { added_singly, one_bit, parts_of }
 
 test "a summary of no keys has no parts" {
@@ -117,6 +118,13 @@ fn expect_agrees(summary: Summary, model: Model, given: [List<u8>]) {
     expect part.count == model.parts[at].count and part.bounds == expected[at].bounds
     expect part.filter.shape == model.shape and part.filter.words() == expected[at].filter.words()
   }
+
+  sums = Set.of(given).map(key => {
+    covering = parts.filter(part => part.bounds.low <= key <= part.bounds.high)
+    math.exact_sum(covering.map(part => part.filter.false_positive_rate()))
+  })
+
+  expect summary.false_positive_rate() == (sums.max() else 0.0)
 
   plain = plain_summary(model.shape, given)
   expect summary.bounds == plain.bounds and summary.filter.words() == plain.filter.words()
