@@ -71,6 +71,11 @@ internal fn Filter.new(shape: Shape) -> Filter {
 // Returns the filter that gave these `words`, or none if they have a bit that's outside the shape.
 internal fn Filter.of_words(shape: Shape, take words: List<u64>) -> Filter? {
   claim if result is some(filter) { filter.shape == shape }
+  claim every original: Filter {
+    if original.shape == shape and original.words() == old words {
+      result is some(filter) and every bit: Int { filter.has_bit(bit) == original.has_bit(bit) }
+    }
+  }
 
   ones = BitSet.of_words(words)
   if ones.first_from(shape.bits) is not none { return none }
@@ -89,6 +94,12 @@ internal proof fn words_read_back(filter: Filter) {
 }
 
 pub fn Filter.has_bit(self, bit: Int) -> Bool { @ones.has(bit) }
+
+internal fn Filter.is_empty(self) -> Bool {
+  claim result == every bit: Int { not @has_bit(bit) }
+
+  @ones.first_from(0) is none
+}
 
 // Returns false only if no key with this hash was added.
 internal fn Filter.may_hold(self, hash: u64) -> Bool {

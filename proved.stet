@@ -1,7 +1,7 @@
 // The spec's rules, stated about the package as a whole. This file is only here for its proofs, and
 // the package's users can't import it.
 
-import ./bloomtree { Index, Shape, Summary }
+import ./bloomtree { Count, Index, Shape, Summary }
 import ./filter { hash_of }
 import ./summary { admits_more, reads_back }
 import ./tree { Branch, Tree }
@@ -30,12 +30,13 @@ pub fn saved_holder_is_found(
   name: Text,
   keys: [List<u8>],
   at: Size,
+  part_size: Count?,
   later: [Change],
 ) -> Bool {
   require at < keys.size
   claim succeeds and result
 
-  var summary = Summary.new(index.shape())
+  var summary = Summary.new(index.shape(), part_size)
   for key in keys { summary.add(key) }
 
   proof reads_back(summary)
@@ -52,8 +53,6 @@ pub fn combining_keeps_keys(first: Summary, second: Summary, key: List<u8>) -> B
 
   var both = copy first
   both.add_all(second)
-  proof admits_more(both, first, key, hash_of(key))
-  proof admits_more(both, second, key, hash_of(key))
   both.may_hold(key)
 }
 

@@ -66,6 +66,7 @@ pub fn report_on(tree: Tree, threshold: F64) -> Report {
   }
 
   report.add(tree.root, 0, threshold)
+  proof names_each_saturated_batch(batches_in(tree.root.children), threshold)
   report.saturated_batches.sort()
   report
 }

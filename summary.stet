@@ -1,13 +1,13 @@
 // All that's kept of a set of keys: its bounds, its filter and its parts.
 
-part summary_bytes, summary_parts
+part summary_bytes, summary_parts, proofs/summary
 
 import ./filter { Count, Filter, Shape, hash_of, words_read_back }
 
 // The least and the greatest of some keys, in the order of their bytes.
 pub data Bounds { low: List<u8>, high: List<u8> }
 
-// Its own bounds and filter are the union of its parts'.
+// The bounds and the filter cover all of its parts.
 pub type Summary {
   pub readonly bounds: Bounds?,  // A summary of no keys has none.
   pub readonly filter: Filter,
@@ -20,11 +20,20 @@ pub type Summary {
   // A lookup of its least key finds it, which is how the tree finds a batch to remove.
   claim if @bounds is some(known) {
     known.low <= known.high and @filter.may_hold(hash_of(known.low))
+  } else {
+    @lone_count is none and @several.is_empty() and every bit: Int { not @filter.has_bit(bit) }
   }
+  // A plain summary has at most one part, whose count is unknown.
+  claim if @part_size is none { @several.is_empty() and @lone_count is none }
+  claim @several.size != 1
+  claim every part in @several { part.filter.shape == @filter.shape }
+  // Its own bounds and filter are the union of its parts'.
+  claim @several.is_empty()
+    or every mark: Mark { has_mark(@bounds, @filter, mark) == any_has(@several, mark) }
 
 // Returns a summary of no keys. With a part size, it will keep them in parts of up to that many.
 pub fn Summary.new(shape: Shape, part_size: Count? = none) -> Summary {
-  claim result.filter.shape == shape and result.bounds is none
+  claim result.filter.shape == shape and result.part_size == part_size and result.bounds is none
   claim every mark: Mark { not result.has(mark) }
 
   Summary { bounds: none, filter: Filter.new(shape), part_size }
@@ -33,7 +42,7 @@ pub fn Summary.new(shape: Shape, part_size: Count? = none) -> Summary {
 // Returns a summary of these keys. With a part size, they're sorted, rid of repeats and cut into
 // runs of that many, so that no two parts overlap.
 pub fn Summary.of(shape: Shape, keys: [Text], part_size: Count? = none) -> Summary {
-  claim result.filter.shape == shape
+  claim result.filter.shape == shape and result.part_size == part_size
   claim every key in keys { result.may_hold(key) }
   claim every mark: Mark {
     result.has(mark) == any key in keys { leaves(shape, key, mark) }
@@ -48,6 +57,12 @@ pub fn Summary.of_byte_keys(shape: Shape, keys: [List<u8>], part_size: Count? = 
 }
 
 fn summarize(shape: Shape, take keys: List<[u8]>, part_size: Count?) -> Summary {
+  claim result.filter.shape == shape and result.part_size == part_size
+  claim every key in old keys { result.may_hold(key) }
+  claim every mark: Mark {
+    result.has(mark) == any key in old keys { leaves(shape, key, mark) }
+  }
+
   // Once they're in order, `add` skips a key only if it's a repeat, since any other is past the
   // last part's bounds.
   if part_size is not none { keys.sort() }
@@ -61,7 +76,7 @@ fn summarize(shape: Shape, take keys: List<[u8]>, part_size: Count?) -> Summary 
 // Adds a key to the last part, or to a new one if that's full. Nothing changes if the last part
 // already lets it through.
 pub fn Summary.add(edit self, key: [u8]) {
-  claim @filter.shape == old @filter.shape and @may_hold(key)
+  claim @filter.shape == old @filter.shape and @part_size == old @part_size and @may_hold(key)
   claim every other: List<u8> {
     if (old self).may_hold(other) { @may_hold(other) }
   }
@@ -70,20 +85,43 @@ pub fn Summary.add(edit self, key: [u8]) {
     @has(mark) == ((old self).has(mark) or leaves(@filter.shape, key, mark))
   }
 
-  if @part_size is some(part_size) { return @add_to_parts(key, part_size) }
-  widen(edit @bounds, key, key)
-  @filter.add(hash_of(key))
+  if @part_size is some(part_size) {
+    @add_to_parts(key, part_size)
+    proof adding_loses_no_key(old self, self, key, part_size)
+  } else {
+    widen(edit @bounds, key, key)
+    @filter.add(hash_of(key))
+  }
 }
 
 // Makes this a summary of the other's keys too. Each of the other's parts joins the last one here
 // if there's room, as there always is in a plain summary, and otherwise goes at the end.
 pub fn Summary.add_all(edit self, other: Summary) {
   require other.filter.shape == @filter.shape
-  claim @filter.shape == old @filter.shape
+  claim @filter.shape == old @filter.shape and @part_size == old @part_size
   claim every mark: Mark { @has(mark) == ((old self).has(mark) or other.has(mark)) }
+  claim every key: List<u8> {
+    if (old self).may_hold(key) or other.may_hold(key) { @may_hold(key) }
+  }
 
   if @part_size is some(part_size) {
-    for part in other.parts() { @add_part(part, part_size) }
+    proof admits_as_its_parts_do(other)
+    for done, part in other.parts() {
+      invariant @filter.shape == old @filter.shape and @part_size == old @part_size
+      invariant every mark: Mark {
+        @has(mark) == ((old self).has(mark) or any_has(other.all_parts()[..done], mark))
+      }
+
+      invariant every key: List<u8> {
+        if (old self).may_hold(key) or any_may_hold(other.all_parts()[..done], key) {
+          @may_hold(key)
+        }
+      }
+
+      spec before = self
+      @add_part(part, part_size)
+      proof combining_loses_no_key(before, self, part, part_size)
+    }
   } else {
     if other.bounds is some(bounds) { widen(edit @bounds, bounds.low, bounds.high) }
     @filter.add_all(other.filter)
@@ -123,11 +161,15 @@ fn Bounds.widen(edit self, low: [u8], high: [u8]) {
 // about marks pins down both its filter and its bounds.
 internal type Mark = bit(Int) | starts_by(List<u8>) | reaches(List<u8>)
 
-internal spec fn Summary.has(self, mark: Mark) -> Bool {
+internal spec fn Summary.has(self, mark: Mark) -> Bool { has_mark(@bounds, @filter, mark) }
+
+internal spec fn Part.has(self, mark: Mark) -> Bool { has_mark(@bounds, @filter, mark) }
+
+spec fn has_mark(bounds: Bounds?, filter: Filter, mark: Mark) -> Bool {
   match mark {
-    :bit(bit) => @filter.has_bit(bit)
-    :starts_by(key) => starts_by(@bounds, key)
-    :reaches(key) => reaches(@bounds, key)
+    :bit(bit) => filter.has_bit(bit)
+    :starts_by(key) => starts_by(bounds, key)
+    :reaches(key) => reaches(bounds, key)
   }
 }
 
@@ -144,10 +186,10 @@ spec fn starts_by(bounds: Bounds?, key: [u8]) -> Bool { bounds is some(known) an
 
 spec fn reaches(bounds: Bounds?, key: [u8]) -> Bool { bounds is some(known) and key <= known.high }
 
-// A summary that has all of another's marks lets through every key that the other does.
+// A plain summary that has all of another's marks lets through every key that the other does.
 internal proof fn admits_more(whole: Summary, part: Summary, key: List<u8>, hash: u64) {
   require key.size <= Size.max_items()
-  require whole.filter.shape == part.filter.shape
+  require whole.part_size is none and whole.filter.shape == part.filter.shape
   require every mark: Mark {
     if part.has(mark) { whole.has(mark) }
   }

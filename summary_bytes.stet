@@ -25,17 +25,20 @@ LoadError is Shown {
 }
 
 pub fn Summary.to_bytes(self) -> List<u8> {
-  shape = @filter.shape
   if @part_size is some(part_size) {
-    saved = SavedParts { shape, part_size, parts: @parts().map(part => part.saved()) }
-    with_checksum(bytes.encode(saved), is_inverted: true)
+    with_checksum(bytes.encode(@saved_parts(part_size)), is_inverted: true)
   } else {
-    with_checksum(bytes.encode(SavedSummary { shape, bounds: @bounds, words: @filter.words() }))
+    saved = SavedSummary { shape: @filter.shape, bounds: @bounds, words: @filter.words() }
+    with_checksum(bytes.encode(saved))
   }
 }
 
-fn Part.saved(self) -> SavedPart {
-  SavedPart { bounds: @bounds, words: @filter.words(), count: @count }
+fn Summary.saved_parts(self, part_size: Count) -> SavedParts {
+  claim if @part_size == part_size { result.describes(self) }
+
+  parts = @parts()
+    .map(part => SavedPart { bounds: part.bounds, words: part.filter.words(), count: part.count })
+  SavedParts { shape: @filter.shape, part_size, parts }
 }
 
 // One flipped bit could hide a key for good, and nothing else would show it. A plain summary's
@@ -64,43 +67,107 @@ pub fn Summary.from_bytes(shape: Shape, input: [u8]) -> Summary fails LoadError 
 
 fn load_plain(shape: Shape, take saved: SavedSummary) -> Summary fails LoadError {
   if saved.shape != shape { fail :wrong_shape(saved.shape) }
-  bounds = saved.bounds else {
-    if not saved.words.is_empty() { fail :damaged }  // These bits would be in no part.
-    return Summary.new(shape)
+  filter = Filter.of_words(shape, saved.words) else fail :damaged
+  if saved.bounds is some(bounds) {
+    if not admits_least_key(bounds, filter) { fail :damaged }
+  } else if not filter.is_empty() {
+    fail :damaged  // These bits would be in no part.
   }
 
-  Summary {
-    filter: load_filter(shape, bounds, saved.words) else fail :damaged,
-    bounds,
-    part_size: none,
-  }
+  Summary { bounds: saved.bounds, filter, part_size: none }
 }
 
 fn load_parts(shape: Shape, saved: SavedParts) -> Summary fails LoadError {
+  claim if succeeds { result.filter.shape == shape }
+  claim every original: Summary {
+    if saved.describes(original) and saved.shape == shape {
+      succeeds and result.is_copy_of(original)
+    }
+  }
+
   if saved.shape != shape { fail :wrong_shape(saved.shape) }
 
   var summary = Summary.new(shape, saved.part_size)
-  for part in saved.parts {
-    filter = load_filter(shape, part.bounds, part.words) else fail :damaged
-    summary.push_part(Part { bounds: part.bounds, filter, count: part.count })
+  for done, part in saved.parts {
+    invariant summary.filter.shape == shape and summary.part_size == saved.part_size
+    invariant summary.all_parts().size == done
+    invariant every at in 0..done { summary.all_parts()[at].is_read_from(saved.parts[at], shape) }
+
+    summary.push_part(load_part(shape, part) else fail :damaged)
   }
 
   summary
 }
 
-// Returns none unless the part would let its least key through, since a batch is removed by that.
-fn load_filter(shape: Shape, bounds: Bounds, take words: List<u64>) -> Filter? {
-  filter = try Filter.of_words(shape, words)
-  if bounds.low > bounds.high or not filter.may_hold(hash_of(bounds.low)) { return none }
-  filter
+fn load_part(shape: Shape, saved: SavedPart) -> Part? {
+  claim if result is some(part) {
+    part.filter.shape == shape and part.is_read_from(saved, shape)
+  } else {
+    every original: Part { not saved.describes(original, shape) }
+  }
+
+  filter = try Filter.of_words(shape, saved.words)
+  if not admits_least_key(saved.bounds, filter) { return none }
+  Part { bounds: saved.bounds, filter, count: saved.count }
 }
 
-// What `to_bytes` wrote is never refused, and has the same bounds and bits when it's read back.
+// Every part has to, since a batch that's removed is found by that key.
+fn admits_least_key(bounds: Bounds, filter: Filter) -> Bool {
+  bounds.low <= bounds.high and filter.may_hold(hash_of(bounds.low))
+}
+
+// What `to_bytes` wrote is never refused, and has the same part size and parts when it's read back.
 internal proof fn reads_back(summary: Summary) {
   spec loaded = Summary.from_bytes(summary.filter.shape, summary.to_bytes())
 
+  claim loaded.is_copy_of(summary)
   claim loaded.bounds == summary.bounds
     and every bit: Int { loaded.filter.has_bit(bit) == summary.filter.has_bit(bit) }
+  claim every key: List<u8> { loaded.may_hold(key) == summary.may_hold(key) }
 
-  words_read_back(summary.filter)
+  if summary.part_size is some(part_size) {
+    divided_reads_back(summary, summary.saved_parts(part_size))
+  } else {
+    plain_reads_back(summary)
+  }
+
+  if Summary.from_bytes(summary.filter.shape, summary.to_bytes()) returns read_back {
+    copy_is_alike(read_back, summary)
+  }
+}
+
+// The claims are written in terms of these definitions.
+
+internal spec fn Summary.is_copy_of(self, other: Summary) -> Bool {
+  @filter.shape == other.filter.shape
+    and @part_size == other.part_size
+    and @all_parts().size == other.all_parts().size
+    and every at, part in @all_parts() { part.is_copy_of(other.all_parts()[at]) }
+}
+
+spec fn Part.is_copy_of(self, other: Part) -> Bool {
+  @filter.shape == other.filter.shape
+    and @bounds == other.bounds
+    and @count == other.count
+    and every bit: Int { @filter.has_bit(bit) == other.filter.has_bit(bit) }
+}
+
+spec fn SavedParts.describes(self, summary: Summary) -> Bool {
+  @shape == summary.filter.shape
+    and @part_size == summary.part_size
+    and @parts.size == summary.all_parts().size
+    and every at, part in @parts { part.describes(summary.all_parts()[at], @shape) }
+}
+
+spec fn Part.is_read_from(self, saved: SavedPart, shape: Shape) -> Bool {
+  every original: Part {
+    if saved.describes(original, shape) { @is_copy_of(original) }
+  }
+}
+
+spec fn SavedPart.describes(self, part: Part, shape: Shape) -> Bool {
+  part.filter.shape == shape
+    and @bounds == part.bounds
+    and @words == part.filter.words()
+    and @count == part.count
 }

@@ -10,10 +10,13 @@ pub type Part {
   pub readonly filter: Filter,
   pub readonly count: Count?,  // This is unknown if the part is from a plain summary.
 }
+  claim @bounds.low <= @bounds.high and @filter.may_hold(hash_of(@bounds.low))
 
 // Returns copies of the parts, in the order that they were begun. A summary of no keys has none,
 // and any other that's plain has one.
 pub fn Summary.parts(self) -> List<Part> {
+  claim identical(result[..], @all_parts())
+
   if not @several.is_empty() { return @several }
   bounds = @bounds else return []
   [Part { bounds, filter: @filter, count: @lone_count }]
@@ -22,6 +25,8 @@ pub fn Summary.parts(self) -> List<Part> {
 // Returns the greatest sum of the rates of parts whose bounds all cover one key. Each of those
 // parts is another chance for that key to get through. The sum may be more than 1.
 pub fn Summary.false_positive_rate(self) -> F64 {
+  claim if @all_parts().size <= 1 { identical(result, @filter.false_positive_rate()) }
+
   if @several.is_empty() { return @filter.false_positive_rate() }
 
   var edges = List<Edge>()
@@ -56,6 +61,9 @@ fn Part.admits(self, key: [u8], hash: u64) -> Bool {
 }
 
 fn Part.of_key(shape: Shape, key: [u8]) -> Part {
+  claim result.filter.shape == shape and result.count == 1 and result.may_hold(key)
+  claim every mark: Mark { result.has(mark) == leaves(shape, key, mark) }
+
   var filter = Filter.new(shape)
   filter.add(hash_of(key))
   Part { bounds: Bounds { low: key, high: key }, filter, count: 1 }
@@ -75,6 +83,13 @@ fn Summary.joined_count(self, added: Count?, part_size: Count) -> Count? {
 
 // Adds a key to a summary that has a part size.
 fn Summary.add_to_parts(edit self, key: [u8], part_size: Count) {
+  proved require @part_size is not none
+  claim @filter.shape == old @filter.shape and @part_size == old @part_size
+  claim took_key((old self).all_parts(), @all_parts(), key, part_size)
+  claim every mark: Mark {
+    @has(mark) == ((old self).has(mark) or leaves(@filter.shape, key, mark))
+  }
+
   if @last_part_may_hold(key) { return }
   count = @joined_count(1, part_size) else return @push_part(Part.of_key(@filter.shape, key))
 
@@ -93,6 +108,11 @@ fn Summary.add_to_parts(edit self, key: [u8], part_size: Count) {
 
 // Adds another's part to a summary that has a part size.
 fn Summary.add_part(edit self, take part: Part, part_size: Count) {
+  proved require part.filter.shape == @filter.shape and @part_size is not none
+  claim @filter.shape == old @filter.shape and @part_size == old @part_size
+  claim every mark: Mark { @has(mark) == ((old self).has(mark) or (old part).has(mark)) }
+  claim took_in((old self).all_parts(), @all_parts(), old part, part_size)
+
   count = @joined_count(part.count, part_size) else return @push_part(part)
 
   if edit @several.last() is some(last) {
@@ -109,10 +129,87 @@ fn Summary.add_part(edit self, take part: Part, part_size: Count) {
 
 // Puts a part at the end, whole.
 fn Summary.push_part(edit self, take part: Part) {
+  proved require part.filter.shape == @filter.shape and @part_size is not none
+  claim @filter.shape == old @filter.shape and @part_size == old @part_size
+  claim every mark: Mark { @has(mark) == ((old self).has(mark) or (old part).has(mark)) }
+  claim identical(@all_parts(), (old self).all_parts() + [old part])
+
+  if @bounds is none {
+    Part { bounds, filter, count } = take part
+    self = Summary { bounds, filter, part_size: @part_size, lone_count: count }
+    return
+  }
+
   // A lone part needs a filter of its own once it has a second beside it.
   if @several.is_empty() { @several = @parts() }
-
   widen(edit @bounds, part.bounds.low, part.bounds.high)
   @filter.add_all(part.filter)
-  if @several.is_empty() { @lone_count = part.count } else { @several.push(part) }
+  @several.push(part)
+}
+
+// The claims are written in terms of these definitions.
+
+internal spec fn Summary.all_parts(self) -> [Part] {
+  if not @several.is_empty() { return @several }
+  bounds = @bounds else return []
+  [Part { bounds, filter: @filter, count: @lone_count }]
+}
+
+internal spec fn any_has(parts: [Part], mark: Mark) -> Bool {
+  any part in parts { part.has(mark) }
+}
+
+// Only a proof's key can be too long for a list.
+spec fn Part.lets_through(self, key: [u8]) -> Bool {
+  key.size <= Size.max_items() and @may_hold(key)
+}
+
+internal spec fn any_may_hold(parts: [Part], key: List<u8>) -> Bool {
+  any part in parts { part.lets_through(key) }
+}
+
+// Whether a key was skipped if the last part let it through, joined that if there was room, and
+// otherwise began a new part.
+spec fn took_key(before: [Part], after: [Part], key: [u8], part_size: Int) -> Bool {
+  if before.last() is some(last) and last.lets_through(key) { return identical(after, before) }
+  kept = before.size - if has_room(before, 1, part_size) { 1 } else { 0 }
+  if after.size != kept + 1 or not identical(after[..kept], before[..kept]) { return false }
+
+  part = after[kept]
+  part.lets_through(key)
+    and if before.get(kept) is some(was) {
+      part.filter.shape == was.filter.shape
+        and (part.count, was.count) is (some(total), some(earlier))
+        and total == earlier + 1
+        and every mark: Mark {
+          part.has(mark) == (was.has(mark) or leaves(part.filter.shape, key, mark))
+        }
+    } else {
+      part.count == 1
+        and every mark: Mark { part.has(mark) == leaves(part.filter.shape, key, mark) }
+    }
+}
+
+// Whether a part joined the last one if there was room, and otherwise went at the end.
+spec fn took_in(before: [Part], after: [Part], part: Part, part_size: Int) -> Bool {
+  if not has_room(before, part.count, part_size) { return identical(after, before + [part]) }
+  last = before.size - 1
+  after.size == before.size
+    and (every at in 0..last { identical(after[at], before[at]) })
+    and is_join_of(after[last], before[last], part)
+}
+
+spec fn has_room(parts: [Part], added: Count?, part_size: Int) -> Bool {
+  parts.last() is some(last)
+    and last.count is some(ours)
+    and added is some(theirs)
+    and ours + theirs <= part_size
+}
+
+spec fn is_join_of(joined: Part, first: Part, second: Part) -> Bool {
+  joined.filter.shape == first.filter.shape
+    and joined.filter.shape == second.filter.shape
+    and (joined.count, first.count, second.count) is (some(total), some(ours), some(theirs))
+    and total == ours + theirs
+    and every mark: Mark { joined.has(mark) == (first.has(mark) or second.has(mark)) }
 }

@@ -5,7 +5,7 @@ part proofs/tree
 
 import ./filter { Shape, hash_of }
 import ./similarity { Distance, distance }
-import ./summary { Mark, Summary, admits_more }
+import ./summary { Mark, Summary, admits_its_least_key, admits_more }
 
 // A wider branch would fill its filter sooner, and narrower ones would need more filters.
 const min_children = 3
@@ -35,6 +35,8 @@ pub type Branch {
 }
   // Its filter is the union of its children's, and its bounds are the narrowest around theirs.
   claim every mark: Mark { @summary.has(mark) == any_has(@children, mark) }
+  // It doesn't keep its batches' parts.
+  claim @summary.part_size is none
   // Every batch is the same number of levels down.
   claim are_siblings(@children, @summary.filter.shape, @height - 1)
 
@@ -83,6 +85,7 @@ pub fn Tree.remove(edit self, batch: Batch) {
     @count(other) == (old self).count(other) - one_if_same(batch, other)
   }
 
+  proof admits_its_least_key(batch.summary)
   key = (batch.summary.bounds else never).low
   _ = @root.remove(batch.name, key, hash_of(key))
 
@@ -151,7 +154,7 @@ fn Branch.over(take children: List<Node>, shape: Shape, height: Height) -> Branc
 
 fn union_of(nodes: [Node], shape: Shape) -> Summary {
   proved require every node in nodes { node.summary().filter.shape == shape }
-  claim result.filter.shape == shape
+  claim result.filter.shape == shape and result.part_size is none
   claim every mark: Mark { result.has(mark) == any_has(nodes, mark) }
 
   var union = Summary.new(shape)

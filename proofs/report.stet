@@ -21,3 +21,11 @@ proof fn gains_add_up(
     threshold,
   )
 }
+
+proof fn names_each_saturated_batch(batches: [Batch], threshold: F64) {
+  claim every name: Text {
+    saturated_names(batches, threshold).has(name) == any batch in batches {
+      batch.name == name and is_saturated_batch(batch.summary, threshold)
+    }
+  }
+}
