@@ -3,7 +3,7 @@
 
 import ./bloomtree { Count, Index, Shape, Summary }
 import ./filter { hash_of }
-import ./summary { admits_more, reads_back }
+import ./summary { Mark, admits_as_its_parts_do, admits_more, none_grew_past, reads_back }
 import ./tree { Branch, Tree }
 
 pub type Change = put(Text, List<Text>) | put_summary(Text, Summary) | remove(Text)
@@ -64,6 +64,73 @@ pub proof fn saving_changes_no_answer(summary: Summary, key: [u8]) {
   reads_back(summary)
 }
 
+// A summary lets a key through exactly if one of the parts that a user can read does.
+pub proof fn parts_decide(summary: Summary, key: List<u8>) {
+  claim summary.may_hold(key) == any part in summary.parts() { part.may_hold(key) }
+
+  admits_as_its_parts_do(summary)
+}
+
+pub type Step = add(List<u8>) | combine(Summary) | reload
+
+// However a summary is cut, added to, combined or saved, it lets through no key that a plain one
+// wouldn't, if that was given the same keys.
+pub fn parts_add_no_candidate(
+  shape: Shape,
+  keys: [List<u8>],
+  part_size: Count,
+  steps: [Step],
+  key: List<u8>,
+) -> Bool {
+  require every step in steps {
+    if step is :combine(other) { other.filter.shape == shape }
+  }
+
+  claim succeeds and result
+
+  var divided = Summary.of_byte_keys(shape, keys, part_size)
+  var plain = Summary.of_byte_keys(shape, keys)
+  for step in steps {
+    invariant divided.filter.shape == shape
+      and plain.filter.shape == shape
+      and plain.part_size is none
+    invariant every mark: Mark { divided.has(mark) == plain.has(mark) }
+
+    match step {
+      :add(added) => {
+        divided.add(added)
+        plain.add(added)
+      }
+      :combine(other) => {
+        divided.add_all(other)
+        plain.add_all(other)
+      }
+      :reload => reload(edit divided)
+    }
+  }
+
+  proof admits_more(plain, divided, key, hash_of(key))
+  plain.may_hold(key) or not divided.may_hold(key)
+}
+
+fn reload(edit summary: Summary) {
+  claim succeeds and summary.filter.shape == (old summary).filter.shape
+  claim every mark: Mark { summary.has(mark) == (old summary).has(mark) }
+
+  proof reads_back(summary)
+  saved = summary.to_bytes()
+  summary = Summary.from_bytes(summary.filter.shape, saved)
+}
+
+// Adding a key takes no part past the part size. `Summary.add_all` claims the same for itself.
+pub fn add_within_part_size(edit summary: Summary, key: [u8]) {
+  claim if summary.part_size is some(size) {
+    none_grew_past(size, (old summary).all_parts(), summary.all_parts())
+  }
+
+  summary.add(key)
+}
+
 // A batch that was removed is never a candidate, whatever is then done to other batches.
 pub fn removed_stays_gone(edit index: Index, name: Text, key: [u8], later: [Change]) -> Bool {
   claim result
@@ -108,8 +175,8 @@ pub proof fn is_balanced(tree: Tree, parent: Branch) {
 }
 
 // A batch's bounds are no wider than its keys: they're the least of them and the greatest.
-pub proof fn bounds_are_real_keys(shape: Shape, keys: [Text]) {
-  spec summary = Summary.of(shape, keys)
+pub proof fn bounds_are_real_keys(shape: Shape, keys: [Text], part_size: Count?) {
+  spec summary = Summary.of(shape, keys, part_size)
 
   claim (summary.bounds is none) == keys.is_empty()
   claim if summary.bounds is some(bounds) {
@@ -131,21 +198,27 @@ pub proof fn outsider_is_ruled_out(summary: Summary, key: List<u8>) {
 }
 
 // A batch's summary rules a key out if that would set a bit which none of its own keys do.
-pub proof fn stranger_is_ruled_out(shape: Shape, keys: [Text], stranger: [u8], bit: Int) {
+pub proof fn stranger_is_ruled_out(
+  shape: Shape,
+  keys: [Text],
+  part_size: Count?,
+  stranger: [u8],
+  bit: Int,
+) {
   require shape.sets(hash_of(stranger), bit)
   require every key in keys { not shape.sets(hash_of(key), bit) }
-  claim not Summary.of(shape, keys).may_hold(stranger)
+  claim not Summary.of(shape, keys, part_size).may_hold(stranger)
 
-  prove not Summary.of(shape, keys).has(:bit(bit))
+  prove not Summary.of(shape, keys, part_size).has(:bit(bit))
 }
 
 // A filter can't fill up faster than its shape says.
-pub proof fn few_keys_set_few_bits(shape: Shape, keys: [Text]) {
-  claim if Summary.of(shape, keys) returns summary {
+pub proof fn few_keys_set_few_bits(shape: Shape, keys: [Text], part_size: Count?) {
+  claim if Summary.of(shape, keys, part_size) returns summary {
     range_list(0, shape.bits).count(bit => summary.filter.has_bit(bit)) <= shape.hashes * keys.size
   }
 
-  if Summary.of(shape, keys) returns summary {
+  if Summary.of(shape, keys, part_size) returns summary {
     ones = range_list(0, shape.bits).filter(bit => summary.filter.has_bit(bit))
     prove every bit in ones { summary.has(:bit(bit)) }
     pigeonhole(ones, bit => bit, all_positions(shape, keys))

@@ -44,6 +44,7 @@ pub fn Summary.new(shape: Shape, part_size: Count? = none) -> Summary {
 pub fn Summary.of(shape: Shape, keys: [Text], part_size: Count? = none) -> Summary {
   claim result.filter.shape == shape and result.part_size == part_size
   claim every key in keys { result.may_hold(key) }
+  claim if part_size is some(size) { are_cut(result.all_parts(), size) }
   claim every mark: Mark {
     result.has(mark) == any key in keys { leaves(shape, key, mark) }
   }
@@ -53,12 +54,20 @@ pub fn Summary.of(shape: Shape, keys: [Text], part_size: Count? = none) -> Summa
 
 // Does the same for keys that needn't be text.
 pub fn Summary.of_byte_keys(shape: Shape, keys: [List<u8>], part_size: Count? = none) -> Summary {
+  claim result.filter.shape == shape and result.part_size == part_size
+  claim every key in keys { result.may_hold(key) }
+  claim if part_size is some(size) { are_cut(result.all_parts(), size) }
+  claim every mark: Mark {
+    result.has(mark) == any key in keys { leaves(shape, key, mark) }
+  }
+
   summarize(shape, keys.map(key => key[..]), part_size)
 }
 
 fn summarize(shape: Shape, take keys: List<[u8]>, part_size: Count?) -> Summary {
   claim result.filter.shape == shape and result.part_size == part_size
   claim every key in old keys { result.may_hold(key) }
+  claim if part_size is some(size) { are_cut(result.all_parts(), size) }
   claim every mark: Mark {
     result.has(mark) == any key in old keys { leaves(shape, key, mark) }
   }
@@ -68,7 +77,25 @@ fn summarize(shape: Shape, take keys: List<[u8]>, part_size: Count?) -> Summary 
   if part_size is not none { keys.sort() }
 
   var summary = Summary.new(shape, part_size)
-  for key in keys { summary.add(key) }
+  for done, key in keys {
+    invariant summary.filter.shape == shape and summary.part_size == part_size
+    invariant every at in 0..done { summary.may_hold(keys[at]) }
+    invariant every mark: Mark {
+      summary.has(mark) == any at in 0..done { leaves(shape, keys[at], mark) }
+    }
+
+    invariant if part_size is some(size) {
+      if done == 0 {
+        summary.bounds is none
+      } else {
+        are_cut_up_to(summary.all_parts(), size, keys[done - 1])
+      }
+    }
+
+    spec before = summary.all_parts()
+    summary.add(key)
+    proof cutting_goes_on(before, summary.all_parts(), keys[max(done - 1, 0)], key, part_size)
+  }
 
   summary
 }
@@ -77,6 +104,7 @@ fn summarize(shape: Shape, take keys: List<[u8]>, part_size: Count?) -> Summary 
 // already lets it through.
 pub fn Summary.add(edit self, key: [u8]) {
   claim @filter.shape == old @filter.shape and @part_size == old @part_size and @may_hold(key)
+  claim if @part_size is some(size) { took_key((old self).all_parts(), @all_parts(), key, size) }
   claim every other: List<u8> {
     if (old self).may_hold(other) { @may_hold(other) }
   }
@@ -104,10 +132,15 @@ pub fn Summary.add_all(edit self, other: Summary) {
     if (old self).may_hold(key) or other.may_hold(key) { @may_hold(key) }
   }
 
+  claim if @part_size is some(size) {
+    none_grew_past(size, (old self).all_parts() + other.all_parts(), @all_parts())
+  }
+
   if @part_size is some(part_size) {
     proof admits_as_its_parts_do(other)
     for done, part in other.parts() {
       invariant @filter.shape == old @filter.shape and @part_size == old @part_size
+      invariant none_grew_past(part_size, (old self).all_parts() + other.all_parts(), @all_parts())
       invariant every mark: Mark {
         @has(mark) == ((old self).has(mark) or any_has(other.all_parts()[..done], mark))
       }
@@ -121,6 +154,13 @@ pub fn Summary.add_all(edit self, other: Summary) {
       spec before = self
       @add_part(part, part_size)
       proof combining_loses_no_key(before, self, part, part_size)
+      proof taking_in_overfills_none(
+        (old self).all_parts() + other.all_parts(),
+        before.all_parts(),
+        @all_parts(),
+        part,
+        part_size,
+      )
     }
   } else {
     if other.bounds is some(bounds) { widen(edit @bounds, bounds.low, bounds.high) }

@@ -168,9 +168,27 @@ internal spec fn any_may_hold(parts: [Part], key: List<u8>) -> Bool {
   any part in parts { part.lets_through(key) }
 }
 
+// Whether each part is wholly before the later ones, and has the part size as its count. The last
+// may have less.
+internal spec fn are_cut(parts: [Part], part_size: Int) -> Bool {
+  every at, part in parts {
+    part.count is some(count)
+      and (count == part_size or at == parts.size - 1 and count < part_size)
+      and every earlier in 0..at { parts[earlier].bounds.high < part.bounds.low }
+  }
+}
+
+// Whether each part is within the part size, unless it's one that already existed.
+internal spec fn none_grew_past(part_size: Int, existing: [Part], parts: [Part]) -> Bool {
+  every part in parts {
+    (part.count is some(count) and count <= part_size)
+      or any was in existing { identical(was, part) }
+  }
+}
+
 // Whether a key was skipped if the last part let it through, joined that if there was room, and
 // otherwise began a new part.
-spec fn took_key(before: [Part], after: [Part], key: [u8], part_size: Int) -> Bool {
+internal spec fn took_key(before: [Part], after: [Part], key: [u8], part_size: Int) -> Bool {
   if before.last() is some(last) and last.lets_through(key) { return identical(after, before) }
   kept = before.size - if has_room(before, 1, part_size) { 1 } else { 0 }
   if after.size != kept + 1 or not identical(after[..kept], before[..kept]) { return false }

@@ -108,6 +108,54 @@ proof fn taking_a_key_loses_none(before: [Part], after: [Part], key: List<u8>, p
   if before.last() is some(last) { joining_loses_no_key(last, after[before.size - 1]) }
 }
 
+proof fn taking_in_overfills_none(
+  existing: [Part],
+  before: [Part],
+  after: [Part],
+  part: Part,
+  part_size: Int,
+) {
+  require took_in(before, after, part, part_size)
+  require none_grew_past(part_size, existing, before)
+    and any was in existing { identical(was, part) }
+  claim none_grew_past(part_size, existing, after)
+}
+
+// Whether the parts were cut from sorted keys, of which this was the last.
+spec fn are_cut_up_to(parts: [Part], part_size: Int, key: [u8]) -> Bool {
+  are_cut(parts, part_size)
+    and parts.last() is some(last)
+    and last.bounds.high == key
+    and last.lets_through(key)
+}
+
+proof fn cutting_goes_on(
+  before: [Part],
+  after: [Part],
+  previous: List<u8>,
+  key: List<u8>,
+  part_size: Count?,
+) {
+  require if part_size is some(size) {
+    took_key(before, after, key, size)
+      and (before.is_empty() or are_cut_up_to(before, size, previous) and previous <= key)
+  }
+
+  claim if part_size is some(size) { are_cut_up_to(after, size, key) }
+
+  if part_size is some(size)
+      and after.last() is some(last)
+      and (before.is_empty() or previous != key) {
+    prove last.has(:starts_by(last.bounds.low)) and last.has(:reaches(last.bounds.high))
+    prove last.bounds.high == key
+    prove if before.get(after.size - 1) is some(was) {
+      was.bounds.low <= last.bounds.low
+    } else {
+      last.bounds.low == key
+    }
+  }
+}
+
 proof fn plain_reads_back(summary: Summary) {
   require summary.part_size is none
   claim Summary.from_bytes(summary.filter.shape, summary.to_bytes()).is_copy_of(summary)
