@@ -1,4 +1,4 @@
-// Takes an archive of many batches through every call, in a built program.
+// Takes many batches, and a batch of many parts, through every call, in a built program.
 import bloomtree { Index, Shape, Summary }
 
 const batch_count = 20_000
@@ -12,7 +12,7 @@ fn ensure(holds: Bool, rule: Str) {
   if not holds { panic("it isn't true that {rule}") }
 }
 
-fn main() {
+fn check_many_batches() {
   var index = Index.new(Shape.for_keys(500))
   order = List.filled_by(batch_count, n => n * 7919 % batch_count)
   for batch in order { index.put("{batch}", ["stale"]) }
@@ -40,4 +40,30 @@ fn main() {
 
   for batch in order { ensure(index.remove("{batch}"), "each batch can be removed") }
   ensure(index.size() == 0 and index.report().branch_count == 1, "nothing is left")
+}
+
+fn check_many_parts() {
+  keys = List.filled_by(1_000_000, n => key_of(n * 7919 % 1_000_000))
+  var index = Index.new(Shape.for_keys(10), part_size: 10)
+  index.put("cut", keys)
+
+  var singly = Summary.new(index.shape(), part_size: 5)
+  for key in keys { singly.add(key) }
+  var combined = Summary.new(index.shape(), index.part_size)
+  combined.add_all(singly)
+  index.put_summary("overlapping", Summary.from_bytes(index.shape(), combined.to_bytes()))
+
+  ensure(index.summary("cut")?.parts().size == 100_000, "each part has ten keys")
+  for at in 0..keys.size by 5003 {
+    ensure(index.candidates(keys[at]) == ["cut", "overlapping"], "both holders are found")
+  }
+
+  ensure(index.report().saturated_batches == ["overlapping"], "only overlapping parts add up")
+  ensure(index.remove("cut") and index.remove("overlapping"), "each batch can be removed")
+  ensure(index.candidates(keys[0]).is_empty(), "nothing is left")
+}
+
+fn main() {
+  check_many_batches()
+  check_many_parts()
 }
