@@ -49,7 +49,12 @@ pub fn Summary.of(shape: Shape, keys: [Text], part_size: Count? = none) -> Summa
     result.has(mark) == any key in keys { leaves(shape, key, mark) }
   }
 
-  summarize(shape, keys.map(key => key.bytes), part_size)
+  if part_size is some(size) { return cut(shape, keys.map(key => key.bytes), size) }
+
+  var summary = Summary.new(shape)
+  for key in keys { summary.add(key) }
+
+  summary
 }
 
 // Does the same for keys that needn't be text.
@@ -61,20 +66,25 @@ pub fn Summary.of_byte_keys(shape: Shape, keys: [List<u8>], part_size: Count? = 
     result.has(mark) == any key in keys { leaves(shape, key, mark) }
   }
 
-  summarize(shape, keys.map(key => key[..]), part_size)
+  if part_size is some(size) { return cut(shape, keys.map(key => key[..]), size) }
+
+  var summary = Summary.new(shape)
+  for key in keys { summary.add(key) }
+
+  summary
 }
 
-fn summarize(shape: Shape, take keys: List<[u8]>, part_size: Count?) -> Summary {
+fn cut(shape: Shape, take keys: List<[u8]>, part_size: Count) -> Summary {
   claim result.filter.shape == shape and result.part_size == part_size
   claim every key in old keys { result.may_hold(key) }
-  claim if part_size is some(size) { are_cut(result.all_parts(), size) }
+  claim are_cut(result.all_parts(), part_size)
   claim every mark: Mark {
     result.has(mark) == any key in old keys { leaves(shape, key, mark) }
   }
 
   // Once they're in order, `add` skips a key only if it's a repeat, since any other is past the
   // last part's bounds.
-  if part_size is not none { keys.sort() }
+  keys.sort()
 
   var summary = Summary.new(shape, part_size)
   for done, key in keys {
@@ -84,12 +94,10 @@ fn summarize(shape: Shape, take keys: List<[u8]>, part_size: Count?) -> Summary 
       summary.has(mark) == any at in 0..done { leaves(shape, keys[at], mark) }
     }
 
-    invariant if part_size is some(size) {
-      if done == 0 {
-        summary.bounds is none
-      } else {
-        are_cut_up_to(summary.all_parts(), size, keys[done - 1])
-      }
+    invariant if done == 0 {
+      summary.bounds is none
+    } else {
+      are_cut_up_to(summary.all_parts(), part_size, keys[done - 1])
     }
 
     spec before = summary.all_parts()

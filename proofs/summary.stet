@@ -134,18 +134,13 @@ proof fn cutting_goes_on(
   after: [Part],
   previous: List<u8>,
   key: List<u8>,
-  part_size: Count?,
+  part_size: Count,
 ) {
-  require if part_size is some(size) {
-    took_key(before, after, key, size)
-      and (before.is_empty() or are_cut_up_to(before, size, previous) and previous <= key)
-  }
+  require took_key(before, after, key, part_size)
+  require before.is_empty() or (are_cut_up_to(before, part_size, previous) and previous <= key)
+  claim are_cut_up_to(after, part_size, key)
 
-  claim if part_size is some(size) { are_cut_up_to(after, size, key) }
-
-  if part_size is some(size)
-      and after.last() is some(last)
-      and (before.is_empty() or previous != key) {
+  if after.last() is some(last) and (before.is_empty() or previous != key) {
     prove last.has(:starts_by(last.bounds.low)) and last.has(:reaches(last.bounds.high))
     prove last.bounds.high == key
     prove if before.get(after.size - 1) is some(was) {
