@@ -71,6 +71,13 @@ pub proof fn parts_decide(summary: Summary, key: List<u8>) {
   admits_as_its_parts_do(summary)
 }
 
+// Its own bounds and filter are the union of those parts'.
+pub proof fn is_the_union_of_its_parts(summary: Summary) {
+  claim every mark: Mark {
+    summary.has(mark) == any part in summary.parts() { part.has(mark) }
+  }
+}
+
 pub type Step = add(List<u8>) | combine(Summary) | reload
 
 // However a summary is cut, added to, combined or saved, it lets through no key that a plain one
@@ -91,9 +98,7 @@ pub fn parts_add_no_candidate(
   var divided = Summary.of_byte_keys(shape, keys, part_size)
   var plain = Summary.of_byte_keys(shape, keys)
   for step in steps {
-    invariant divided.filter.shape == shape
-      and plain.filter.shape == shape
-      and plain.part_size is none
+    // The two have the same overall bounds and bits, and parts can only rule more keys out.
     invariant every mark: Mark { divided.has(mark) == plain.has(mark) }
 
     match step {

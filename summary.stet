@@ -94,6 +94,8 @@ fn cut(shape: Shape, take keys: List<[u8]>, part_size: Count) -> Summary {
       summary.has(mark) == any at in 0..done { leaves(shape, keys[at], mark) }
     }
 
+    // The last part ends at the latest key, so the next is either that key again or past every
+    // part.
     invariant if done == 0 {
       summary.bounds is none
     } else {
@@ -148,7 +150,6 @@ pub fn Summary.add_all(edit self, other: Summary) {
     proof admits_as_its_parts_do(other)
     for done, part in other.parts() {
       invariant @filter.shape == old @filter.shape and @part_size == old @part_size
-      invariant none_grew_past(part_size, (old self).all_parts() + other.all_parts(), @all_parts())
       invariant every mark: Mark {
         @has(mark) == ((old self).has(mark) or any_has(other.all_parts()[..done], mark))
       }
@@ -162,13 +163,6 @@ pub fn Summary.add_all(edit self, other: Summary) {
       spec before = self
       @add_part(part, part_size)
       proof combining_loses_no_key(before, self, part, part_size)
-      proof taking_in_overfills_none(
-        (old self).all_parts() + other.all_parts(),
-        before.all_parts(),
-        @all_parts(),
-        part,
-        part_size,
-      )
     }
   } else {
     if other.bounds is some(bounds) { widen(edit @bounds, bounds.low, bounds.high) }

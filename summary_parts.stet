@@ -155,7 +155,7 @@ internal spec fn Summary.all_parts(self) -> [Part] {
   [Part { bounds, filter: @filter, count: @lone_count }]
 }
 
-internal spec fn any_has(parts: [Part], mark: Mark) -> Bool {
+spec fn any_has(parts: [Part], mark: Mark) -> Bool {
   any part in parts { part.has(mark) }
 }
 
@@ -164,7 +164,7 @@ spec fn Part.lets_through(self, key: [u8]) -> Bool {
   key.size <= Size.max_items() and @may_hold(key)
 }
 
-internal spec fn any_may_hold(parts: [Part], key: List<u8>) -> Bool {
+spec fn any_may_hold(parts: [Part], key: List<u8>) -> Bool {
   any part in parts { part.lets_through(key) }
 }
 

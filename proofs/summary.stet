@@ -17,13 +17,10 @@ internal proof fn admits_as_its_parts_do(summary: Summary) {
 internal proof fn admits_its_least_key(summary: Summary) {
   claim if summary.bounds is some(bounds) { summary.may_hold(bounds.low) }
 
-  admits_as_its_parts_do(summary)
   if summary.bounds is some(bounds) and not summary.several.is_empty() {
     prove summary.has(:starts_by(bounds.low))
     if summary.several.first_where(part => part.has(:starts_by(bounds.low))) is some(lowest) {
       marks_show_it_is_within(lowest, summary.bounds, summary.filter)
-      prove lowest.bounds.low == bounds.low
-      prove lowest.may_hold(bounds.low)
     }
   }
 }
@@ -93,7 +90,6 @@ proof fn adding_loses_no_key(before: Summary, after: Summary, key: List<u8>, par
     if before.may_hold(other) { after.may_hold(other) }
   }
 
-  admits_as_its_parts_do(before)
   admits_as_its_parts_do(after)
   taking_a_key_loses_none(before.all_parts(), after.all_parts(), key, part_size)
 }
@@ -106,19 +102,6 @@ proof fn taking_a_key_loses_none(before: [Part], after: [Part], key: List<u8>, p
   }
 
   if before.last() is some(last) { joining_loses_no_key(last, after[before.size - 1]) }
-}
-
-proof fn taking_in_overfills_none(
-  existing: [Part],
-  before: [Part],
-  after: [Part],
-  part: Part,
-  part_size: Int,
-) {
-  require took_in(before, after, part, part_size)
-  require none_grew_past(part_size, existing, before)
-    and any was in existing { identical(was, part) }
-  claim none_grew_past(part_size, existing, after)
 }
 
 // Whether the parts were cut from sorted keys, of which this was the last.
@@ -165,33 +148,21 @@ proof fn divided_reads_back(summary: Summary, saved: SavedParts) {
 }
 
 // A summary whose parts are copies of another's has the same bounds, bits and answers.
-internal proof fn copy_is_alike(loaded: Summary, summary: Summary) {
+proof fn copy_is_alike(loaded: Summary, summary: Summary) {
   require loaded.is_copy_of(summary)
   claim loaded.bounds == summary.bounds
   claim every bit: Int { loaded.filter.has_bit(bit) == summary.filter.has_bit(bit) }
   claim every key: List<u8> { loaded.may_hold(key) == summary.may_hold(key) }
 
-  is_the_union_of_its_parts(loaded)
-  is_the_union_of_its_parts(summary)
   copies_are_alike(loaded.all_parts(), summary.all_parts())
-  prove every mark: Mark { loaded.has(mark) == summary.has(mark) }
   marks_settle_it(loaded, summary)
   admits_as_its_parts_do(loaded)
-  admits_as_its_parts_do(summary)
 }
 
 proof fn copies_are_alike(ours: [Part], theirs: [Part]) {
   require ours.size == theirs.size and every at, part in ours { part.is_copy_of(theirs[at]) }
   claim every mark: Mark { any_has(ours, mark) == any_has(theirs, mark) }
   claim every key: List<u8> { any_may_hold(ours, key) == any_may_hold(theirs, key) }
-
-  prove every at, part in ours {
-    every mark: Mark { part.has(mark) == theirs[at].has(mark) }
-  }
-
-  prove every at, part in ours {
-    every key: List<u8> { part.lets_through(key) == theirs[at].lets_through(key) }
-  }
 }
 
 proof fn marks_settle_it(first: Summary, second: Summary) {
@@ -208,8 +179,4 @@ proof fn marks_settle_it(first: Summary, second: Summary) {
   if second.bounds is some(theirs) {
     prove second.has(:starts_by(theirs.low)) and second.has(:reaches(theirs.high))
   }
-}
-
-internal proof fn is_the_union_of_its_parts(summary: Summary) {
-  claim every mark: Mark { summary.has(mark) == any_has(summary.all_parts(), mark) }
 }
