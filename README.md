@@ -2,6 +2,7 @@
 A Stet package that tells you which of thousands of batches might hold a key, so that you only open
 those. It keeps each batch's least and greatest key and a Bloom filter, and none of its other keys.
 Similar batches are grouped under combined filters in a balanced tree, so a lookup skips most of them.
+A large batch can be kept in parts, each with its own bounds and filter.
 
 Add it to your project with `stet add PATH/TO/bloomtree local/bloomtree`, and then:
 
@@ -28,6 +29,13 @@ fn main() {
   Console.print("{index.candidates([0xca, 0xfe])}")  // ["may"]
 
   Console.print("{index.report()}")  // 0 of 1 branch saturated
+
+  // If batches differ greatly in size, give the index a part size.
+  var archive = Index.new(Shape.for_keys(1000), part_size: 500)
+  archive.put("census", List.filled_by(1200, n => "bird {n}"))
+  if archive.summary("census") is some(census) {
+    Console.print("{census.parts().size} parts")  // 3 parts
+  }
 }
 ```
 
@@ -36,14 +44,25 @@ an archive of 1,000 batches. Build it with `stet build demo/main.stet -o tmp/dem
 
 | Call | What it does |
 |-|-|
-| `Index.new(shape)` | Makes an empty index, all of whose filters have this shape. |
-| `put(name, keys)` | Registers a batch, in place of any that has this name. |
-| `put_summary(name, summary)` | Does the same with a summary. It fails if that has another shape. |
+| `Index.new(shape, part_size = none)` | Makes an empty index, all of whose filters have this shape. |
+| `put(name, keys)` | Registers a batch, in place of any that has this name. It's cut into parts if the index has a part size. |
+| `put_summary(name, summary)` | Registers a summary as it is, plain or with any part size. It fails if that has another shape. |
 | `remove(name)` | Removes a batch, and says whether there was one. |
 | `candidates(key)` | Returns the names of the batches that might hold the key, sorted. |
-| `report(threshold = 0.5)` | Flags each branch and batch whose filter lets through at least this share of the keys that it doesn't hold. Print it, or read its fields. |
+| `report(threshold = 0.5)` | Flags each branch whose filter lets through at least this share of the keys that it doesn't hold, and each batch whose rate (see below) is at least that. Print it, or read its fields. |
 | `lookup_cost(key)` | Returns how many summaries a lookup of the key tests. |
-| `summary(name)`, `names()`, `size()`, `shape()` | Say what's registered. |
+| `summary(name)`, `names()`, `size()`, `shape()`, `part_size` | Say what's registered, and how. |
+
+| A summary's call | What it does |
+|-|-|
+| `Summary.new(shape, part_size = none)` | Makes a summary of no keys. With no part size it's *plain*, and all that it's given goes in one part, whose count is unknown. |
+| `Summary.of(shape, keys, part_size = none)` | Makes one of these text keys. With a part size they're sorted, rid of repeats and cut into runs of that many. `Summary.of_byte_keys` takes bytes. |
+| `add(key)` | Does nothing if the last part lets the key through. Otherwise the key joins that part if its count is below the part size, or else begins a new one. |
+| `add_all(other)` | Takes the other's parts in order. Each joins the last part if their counts are known and add up to at most this summary's part size, or else goes at the end, whole. |
+| `may_hold(key)` | Says whether one of its parts lets the key through. |
+| `parts()` | Returns a copy of each part, with its `bounds`, `filter` and `count`, which is none if it's unknown. The summary's own `bounds` and `filter` are their union. |
+| `false_positive_rate()` | Returns the batch's rate: the greatest sum of the rates of parts whose bounds all cover one key. |
+| `to_bytes()`, `Summary.from_bytes(shape, bytes)` | Save and load it, with its part size and parts. A version from before parts can only load a plain one. |
 
 ## Choosing a shape
 `Shape.for_keys(n, false_positive_rate = 0.01)` sizes a filter for n different keys, which at that
@@ -52,12 +71,40 @@ asked for: 1.2% if it's for 5 keys, and 1.7% for one. You can also write `Shape 
 
 A branch's filter has the same shape as a batch's, and holds all the keys below it. So unless the
 bounds tell your batches apart, **choose n to be 10 to 50 times a batch's keys.** The index takes
-1.15 to 1.5 filters of memory for each batch. It's normal for the report to flag the top of a large
-tree. If it flags the lowest branches then lookups are testing most batches, and if it flags batches
-then you're opening them for nothing. Either way, build a new index with more bits.
+1.15 to 1.5 filters of memory for each batch of one part. It's normal for the report to flag the top
+of a large tree. If it flags the lowest branches then lookups are testing most batches, and if it
+flags batches then you're opening them for nothing. Either way, build a new index with more bits, or
+if only the large batches are flagged, with a part size.
 
 Keys are ordered by their bytes, so write numbers with leading zeros or in big-endian form, and the
 bounds will rule more out.
+
+## Choosing a part size
+Use one if a filter that suits most of your batches is too small for the largest. Choose the shape
+for a typical batch, as above, and **make the part size half of the shape's n.** At n itself, each
+large batch is a false candidate for about the shape's rate of the keys within its bounds. At half of
+n, that falls from 1% to 0.025%. Above n, the parts saturate too.
+
+A batch of one part takes one filter's memory, and one of p parts takes p + 1. This is what was
+measured for 2,000 batches of random keys, typically 150 of them and at most 22,000:
+
+| Shape | Part size | Batches opened for an absent key | All the filters |
+|-|-:|-:|-:|
+| `for_keys(500)` | none | 117 | 1.4 MB |
+| `for_keys(500)` | 500 | 4.3 | 2.3 MB |
+| `for_keys(500)` | 250 | 0.2 | 3.4 MB |
+| `for_keys(22_000)` | none | 0.01 | 63 MB |
+
+Don't go much lower. Each part has a whole filter however few keys it holds, and a lookup that gets past
+a batch's overall filter reads its parts' bounds one by one, at about 20 µs for 10,000 parts. Parts
+don't make a branch any emptier, so the report still flags the branches above a large batch.
+
+**Keys that are added singly and out of order make overlapping parts, whose false candidates add up.**
+Fifty parts that each let through 1% have a rate of 1% if they're apart, and 50% if they all overlap.
+So give a batch's keys all at once, or add them in order.
+
+**Each part reveals two real keys,** its least and its greatest, to anyone who can read the index or
+a saved summary. With a part size of 1 or 2, that can be every key.
 
 ## Speed
 bench/main.stet registers 5,000 batches of 2,000 keys in a random order, with filters of 60 KB. On one
@@ -77,11 +124,11 @@ A batch that's removed or replaced is found by looking up its least key, so that
 thousands of batches have the same one.
 
 ## What's proved
-These hold for all keys and shapes, after any series of calls. They assume that Stet's own libraries
+These hold for all keys, shapes and part sizes, after any series of calls. They assume that Stet's own libraries
 keep their claims, and that memory doesn't run out.
 - A batch that was registered with a key is among that key's candidates, whatever is then done to
-  other batches. That's also so if its summary was built a key at a time, combined with another, or
-  saved and read back.
+  other batches. That's also so if its summary was cut into parts, built a key at a time, combined
+  with another, or saved and read back.
 - The candidates are exactly the batches whose own summaries let the key through, sorted, and none is
   named twice.
 - A summary has only what its keys put there. Its bounds are its least and greatest keys, and a bit is
@@ -89,16 +136,25 @@ keep their claims, and that memory doesn't run out.
   that's outside the bounds, or that needs any other bit. How often that happens is only tested.
   This doesn't cover a summary that was read from forged bytes.
 - What `to_bytes` wrote is always accepted by `from_bytes`, given the same shape, and has the same
-  bounds and bits.
+  part size and parts, with the same bounds, bits and counts.
+- A summary lets a key through exactly if one of its parts does, and its own bounds and filter are the
+  union of theirs.
+- However a summary is cut, added to, combined or saved, it lets through no key that a plain one
+  wouldn't, if that was given the same keys.
+- Adding and combining never take a part's count past the part size, though a larger part that's
+  combined in is kept whole. A key that joins a part adds one to its count.
+- The parts cut from keys given all at once are in order and don't overlap. Each has the part size as
+  its count, but the last may have less. That those counts are their numbers of different keys is only
+  tested.
 - Each branch's filter is the union of its children's, and its bounds are the narrowest around theirs.
 - Registering, replacing or removing a batch leaves every other as it was. A replaced batch has just
   its new summary, and a removed one isn't a candidate until it's registered again.
 - The tree is balanced. All its batches are at the same depth, each branch has at most 8 children, and
   each but the root has at least 3. So its height grows with the logarithm of the number of batches.
-- The report flags each branch and batch in the tree whose filter's `false_positive_rate()` is at least
-  the threshold, once, and no other. A flagged branch has its own depth, bounds, batches, `fill()` and
-  rate, and the height and the number of branches are right. Working out a filter's fill and rate is
-  only tested.
+- The report flags each branch whose filter's `false_positive_rate()` is at least the threshold, and
+  each batch in the tree whose summary's is, once, and no other. A flagged branch has its own depth,
+  bounds, batches, `fill()` and rate, and the height and the number of branches are right. Working out
+  a filter's fill and rate, and a summary's rate from its parts', is only tested.
 - `names` and `size` are those of the registered batches. `lookup_cost` counts the root, and the
   children of each branch that's reached and lets the key through.
 - Every call ends, and none panics, apart from the two mistakes below. That includes `from_bytes` on
@@ -108,13 +164,15 @@ keep their claims, and that memory doesn't run out.
 - That a filter for 100 keys or more has about the false positive rate that it was sized for, and that
   `bits_set`, `fill` and `false_positive_rate` measure it correctly.
 - That similar batches end up together, and so how much of the tree a lookup skips.
+- That a summary of one part takes one filter's memory.
 - The default threshold, and how a report or a failure is printed.
 - That a summary which an earlier version saved still holds its keys, and that a damaged one, or one
   of another shape, is refused. The checksum is for accidents, and won't stop a forgery.
 
 The tests also compare the index with a map of every batch's keys, and the report with one that's
-worked out bit by bit, through thousands of changes. test/large.stet does 20,000 batches, and
-test/importer.sh runs the example above in a new project.
+worked out bit by bit, through thousands of changes. They compare a summary's parts and rate with a
+model that keeps each part's keys. test/large.stet does 20,000 batches, and batches of 100,000 parts,
+and test/importer.sh runs the example above in a new project.
 
 ## What's checked at run time
 Two mistakes of a caller's panic: a report's threshold that isn't above 0 and at most 1, and

@@ -25,4 +25,5 @@ diff - printed.txt <<'END'
 []
 ["may"]
 0 of 1 branch saturated
+3 parts
 END
