@@ -96,8 +96,8 @@ measured for 2,000 batches of random keys, typically 150 of them and at most 22,
 | `for_keys(22_000)` | none | 0.01 | 63 MB |
 
 Don't go much lower. Each part has a whole filter however few keys it holds, and a lookup that gets past
-a batch's overall filter reads its parts' bounds one by one, at about 20 µs for 10,000 parts. Parts
-don't make a branch any emptier, so the report still flags the branches above a large batch.
+a batch's overall filter reads its parts' bounds one by one, which took 20 µs to find a key among 10,000
+parts. Parts don't make a branch any emptier, so the report still flags those above a large batch.
 
 **Keys that are added singly and out of order make overlapping parts, whose false candidates add up.**
 Fifty parts that each let through 1% have a rate of 1% if they're apart, and 50% if they all overlap.
@@ -176,8 +176,9 @@ and test/importer.sh runs the example above in a new project.
 
 ## What's checked at run time
 Two mistakes of a caller's panic: a report's threshold that isn't above 0 and at most 1, and
-`Summary.add_all` with a summary of another shape. A number of keys, bits or hashes has to be at least
-1, which Stet checks in your own code, so `Shape.for_keys(keys.size)` panics there if `keys` is empty.
+`Summary.add_all` with a summary of another shape. A part size, or a number of keys, bits or hashes,
+has to be at least 1. Stet checks that in your own code, so `Shape.for_keys(keys.size)` panics there if
+`keys` is empty.
 
 The package also keeps some checks of its own that are proved never to fail. Your release's report
 still counts those as places where it can panic. Your program can say `must only panic explicitly`,
