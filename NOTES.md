@@ -1,21 +1,28 @@
 # Notes
 
 ## Open questions about the spec
-None. The owner has settled the earlier ones, and the answers are with the other rules below.
+**Should expiring drop a part that begins below the cutoff, but ends at it or above?** The ticket says
+to drop "the parts that begin below the cutoff", but that breaks rule 1. Expiring b–d below c would
+lose d, which is still in the batch. So such a part stays, whole, until a cutoff passes its greatest
+key. The price is that the batch is still a candidate for that part's deleted keys, and a plain
+summary drops nothing until all its keys are old. None of the ticket's cases has such a part.
 
 ## Rules that must always hold
 1. A batch that holds my key is always among the candidates, however its summary was cut, added to,
-   combined or saved.
+   combined, saved or expired. It's taken to hold no key below a cutoff that it was expired at, unless
+   that key is added again.
 2. The candidates are exactly the batches that I'd find by testing each one's own summary, and none
    is named twice.
-3. After any insertion, replacement or removal, each parent's filter is the union of its children's.
-   A batch's own filter and bounds are the union of its parts'.
-4. Registering, replacing or removing one batch never loses or changes another, and a batch that I
-   removed or replaced never comes back.
+3. After any insertion, replacement, expiry or removal, each parent's filter is the union of its
+   children's. A batch's own filter and bounds are the union of its parts'.
+4. Registering, replacing, expiring or removing one batch never loses or changes another, and a batch
+   that I removed or replaced never comes back.
 5. The tree stays balanced, in whatever order batches come and go.
 6. The report flags every branch that's too saturated, and no other.
 7. Parts never give a candidate that the same keys in a plain summary wouldn't.
 8. No part ever grows past the part size, and the parts cut from keys given all at once never overlap.
+9. Expiring never makes a batch a candidate for a key that it wasn't a candidate for before.
+10. Expiring a batch again with the same cutoff drops nothing and changes nothing.
 
 ## Other rules that a user would notice
 - A batch with no keys is registered, but is never a candidate and isn't in the tree or the report.
@@ -29,6 +36,9 @@ None. The owner has settled the earlier ones, and the answers are with the other
   an unknown count. Nothing joins it after that.
 - A part's count isn't always its number of different keys. It leaves out a key that the part already
   let through, even falsely, and counts twice a key that two joined parts both had.
+- A part's bounds and count still include any deleted keys that it kept through an expiry.
+- An expiry that drops a part places the batch in the tree afresh, as replacing it would. One that
+  drops none leaves it where it is.
 - How batches are grouped, and so the report and `lookup_cost`, depends on the order of the changes.
   The candidates don't.
 - A key's hash is fixed and isn't secret, so saved summaries stay valid. Someone who chooses keys can
