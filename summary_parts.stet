@@ -147,6 +147,29 @@ fn Summary.push_part(edit self, take part: Part) {
   @several.push(part)
 }
 
+// Returns how many parts have only keys that are below the cutoff.
+internal fn Summary.count_expired(self, cutoff: [u8]) -> Size {
+  if not @several.is_empty() { return @several.count(part => part.bounds.are_below(cutoff)) }
+  if @bounds is some(bounds) and bounds.are_below(cutoff) { 1 } else { 0 }
+}
+
+// Returns a summary of just the other parts.
+internal fn Summary.without_expired(self, cutoff: [u8]) -> Summary {
+  if @count_expired(cutoff) == 0 { return self }
+
+  // If there was only one part then it has expired, and this stays empty.
+  var kept = Summary.new(@filter.shape, @part_size)
+  for part in @several {
+    if not part.bounds.are_below(cutoff) { kept.push_part(part) }
+  }
+
+  kept
+}
+
+// It isn't enough that a part begins below the cutoff. Its greatest key is a real one, so unless
+// that's below too, dropping the part would hide a key that the batch still holds.
+fn Bounds.are_below(self, cutoff: [u8]) -> Bool { @high < cutoff }
+
 // The claims are written in terms of these definitions.
 
 internal spec fn Summary.all_parts(self) -> [Part] {

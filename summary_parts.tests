@@ -76,6 +76,21 @@ test "parts that the first version with them saved still load" {
   expect loaded.part_size == 2 and loaded.may_hold(each("auk", "crane", "gull", "heron"))
 }
 
+test "a part expires only once its greatest key is below the cutoff" {
+  summary = Summary.of(one_bit, ["b", "d", "m", "p"], 2)
+  for (cutoff, dropped, left) in [
+    ("b", 0, "b-d (2), m-p (2)"),
+    ("c", 0, "b-d (2), m-p (2)"),
+    ("d", 0, "b-d (2), m-p (2)"),
+    ("d\0", 1, "m-p (2)"),
+    ("p", 1, "m-p (2)"),
+    ("q", 2, ""),
+  ] {
+    expect summary.count_expired(cutoff) == dropped
+    expect parts_of(summary.without_expired(cutoff)) == left
+  }
+}
+
 // The model follows the ticket's words, and keeps each part's keys.
 type Model { shape: Shape, part_size: Count?, parts: List<ModelPart> = [] }
 type ModelPart { keys: List<List<u8>>, count: Int? }
@@ -105,6 +120,13 @@ fn Model.add_part(edit self, part: ModelPart) {
   } else {
     @parts.push(part)
   }
+}
+
+// Unlike the ticket, this keeps a part that has any key left, as rule 1 in NOTES.md needs.
+fn Model.expire(edit self, cutoff: List<u8>) -> Int {
+  before = @parts.size
+  @parts.retain(part => part.keys.any(key => key >= cutoff))
+  before - @parts.size
 }
 
 fn plain_summary(shape: Shape, keys: [List<u8>]) -> Summary { Summary.of_byte_keys(shape, keys) }
@@ -138,12 +160,12 @@ fn expect_agrees(summary: Summary, model: Model, given: [List<u8>]) {
 
 type Few = Int where 0 <= it < 16
 type SmallSize = Int where 1 <= it <= 5
-type Step = add(Few) | combine(List<Few>, SmallSize?) | reload
+type Step = add(Few) | combine(List<Few>, SmallSize?) | reload | expire(Few)
 
 // The keys include an empty one, prefixes of each other and bytes that aren't text.
 fn key_of(n: Few) -> List<u8> { List.filled(n % 4, u8(n / 4 * 85)) }
 
-test "parts agree with a model, however they're cut, added to, combined and saved" (
+test "parts agree with a model, however they're cut, added to, combined, saved and expired" (
   first: [Few],
   part_size: SmallSize?,
   steps: [Step],
@@ -167,6 +189,13 @@ test "parts agree with a model, however they're cut, added to, combined and save
         given.extend(keys)
       }
       :reload => summary = Summary.from_bytes(model.shape, summary.to_bytes())
+      :expire(n) => {
+        expect summary.count_expired(key_of(n)) == model.expire(key_of(n))
+        summary = summary.without_expired(key_of(n))
+
+        // An old key is only forgotten with its part, and a newer one never is.
+        given.retain(key => key >= key_of(n) or model.parts.any(part => part.keys.has(key)))
+      }
     }
 
     expect_agrees(summary, model, given)
