@@ -150,6 +150,18 @@ pub fn Index.remove(edit self, name: Str) -> ignorable Bool {
   true
 }
 
+// Drops each of a batch's parts whose keys are all below the cutoff. Returns how many it dropped,
+// or none if no batch has this name. A part that reaches the cutoff stays whole, with its older
+// keys.
+pub fn Index.expire(edit self, name: Str, cutoff: [u8]) -> ignorable Size? {
+  summary = try @summary(name)
+  dropped = summary.count_expired(cutoff)
+
+  // Registering it again could move it in the tree, so that's only done if it has changed.
+  if dropped > 0 { @register(name, summary.without_expired(cutoff)) }
+  dropped
+}
+
 // Returns the names of the batches that might hold a key, sorted.
 pub fn Index.candidates(self, key: [u8]) -> List<Text> {
   // They're exactly the batches whose own summaries let the key through, and none is named twice.

@@ -110,6 +110,100 @@ test "a summary is registered as it is, whatever the index's part size" {
   expect parts_of(try index.summary("plain")) == "a-c (unknown)"
 }
 
+fn three_parts() -> Index {
+  var index = Index.new(one_bit, part_size: 2)
+  index.put("one", ["b", "d", "m", "p", "x"])
+  index
+}
+
+test "expiring drops the parts that are below the cutoff, once" {
+  var index = three_parts()
+  expect index.expire("one", "") == 0 and index.expire("one", "b") == 0
+  expect index.expire("one", "e") == 1
+
+  summary = try index.summary("one")
+  expect parts_of(summary) == "m-p (2), x-x (1)"
+  expect summary.bounds == Bounds { low: "m".bytes, high: "x".bytes }
+  expect index.candidates("n") == ["one"]
+  for key in ["b", "c", "d"] { expect index.candidates(key) == [] }
+  expect index.expire("one", "e") == 0 and index.expire("one", "m") == 0
+}
+
+test "a batch whose parts have all expired is still registered" {
+  var index = three_parts()
+  expect index.expire("one", [0xff]) == 3 and index.size() == 1
+
+  summary = try index.summary("one")
+  expect parts_of(summary) == "" and summary.bounds is none and summary.part_size == 2
+  expect index.candidates("x") == [] and "{index.report()}" == "0 of 1 branch saturated"
+  expect index.expire("one", [0xff]) == 0 and index.remove("one")
+}
+
+test "old parts expire wherever they are, and what's left can be saved and added to" {
+  var index = Index.new(one_bit, part_size: 2)
+  index.put_summary("two", added_singly(one_bit, ["m", "p", "b", "d", "x"], 2))
+  expect parts_of(try index.summary("two")) == "m-p (2), b-d (2), x-x (1)"
+  expect index.expire("two", "e") == 1
+  expect parts_of(try index.summary("two")) == "m-p (2), x-x (1)"
+  expect index.expire("two", "q") == 1
+
+  saved = (try index.summary("two")).to_bytes()
+  expect saved == Summary.of(one_bit, ["x"], 2).to_bytes()
+
+  var loaded = Summary.from_bytes(one_bit, saved)
+  loaded.add("z")
+  expect parts_of(loaded) == "x-z (2)"
+}
+
+test "a plain summary expires as one part, and a batch that isn't there gives none" {
+  var index = Index.new(one_bit)
+  index.put("old", ["b", "d"])
+  index.put("new", ["m", "p"])
+  expect index.expire("new", "e") == 0 and index.expire("old", "e") == 1
+  expect (try index.summary("old")).to_bytes() == Summary.new(one_bit).to_bytes()
+  expect index.candidates("c") == []
+  expect index.expire("other", "z") is none and index.names() == ["new", "old"]
+}
+
+test "expiring clears the dropped parts' bits from the batch and the root" {
+  var index = Index.new(Shape { bits: 1000, hashes: 1 }, part_size: 2)
+  index.put("cut", ["a", "b", "c", "d"])
+  expect index.report(0.003).saturated_branches.map(branch => branch.depth) == [0]
+  expect index.report(0.003).saturated_batches == []
+  expect index.expire("cut", "c") == 1 and (try index.summary("cut")).filter.bits_set() == 2
+  expect "{index.report(0.003)}" == "0 of 1 branch saturated"
+}
+
+test "half of a batch of 100,000 keys expires" {
+  set_time_limit(120s)
+  keys = List.filled_by(200_000, n => "k{n.zero_pad(6)}")
+  var index = Index.new(Shape.for_keys(1000, 0.01), part_size: 1000)
+  index.put("large", List.filled_by(100_000, n => keys[2 * n]))
+  expect index.expire("large", "k100000") == 50
+
+  summary = try index.summary("large")
+  expect summary.parts().size == 50
+  expect summary.bounds == Bounds { low: "k100000".bytes, high: "k199998".bytes }
+  expect keys[..100_000].all(key => index.candidates(key) == [])
+  for at in 100_000..200_000 by 2 { expect index.candidates(keys[at]) == ["large"] }
+}
+
+test "a key at or above the cutoff is still found, even if its part begins below it" {
+  var index = Index.new(one_bit, each(none, 2))
+  index.put("one", ["b", "d"])
+  expect index.expire("one", each("c", "d")) == 0 and index.candidates("d") == ["one"]
+}
+
+test "an expired summary keeps its own part size, and its parts' unknown counts" {
+  var index = Index.new(one_bit, each(none, 1)), summary = Summary.of(one_bit, ["a", "b"], 3)
+  summary.add_all(Summary.of(one_bit, ["k", "m"]))
+  index.put_summary("mixed", summary)
+  expect index.expire("mixed", "c") == 1
+
+  left = try index.summary("mixed")
+  expect parts_of(left) == "k-m (unknown)" and left.part_size == 3
+}
+
 // The model keeps every batch's keys.
 type Model = Map<Text, List<Text>>
 
@@ -127,8 +221,23 @@ fn expect_agrees(index: Index, model: Model, keys: [Text]) {
   }
 }
 
+// Expires a batch in both. The model cuts its keys into runs, and keeps those with a key left.
+fn expire_both(edit index: Index, edit model: Model, name: Str, cutoff: Text) {
+  dropped = index.expire(name, cutoff)
+  edit keys = model.get(name) else {
+    expect dropped is none
+    return
+  }
+
+  sorted = Set.of(keys).keys().sorted()
+  runs = sorted.chunks(index.part_size else Int.max_value()).list()
+  kept = runs.filter(run => run.any(key => key >= cutoff))
+  expect dropped == runs.size - kept.size
+  keys = kept.flat_map(run => copy run)
+}
+
 type Few = Int where 0 <= it < 24
-type Step = put(Few, List<Few>) | reload(Few) | remove(Few)
+type Step = put(Few, List<Few>) | reload(Few) | remove(Few) | expire(Few, Few)
 
 test "it agrees with a map of every batch's keys" (steps: [Step], bits: Few) {
   var index = Index.new(Shape { bits: 1 + 4 * bits, hashes: 2 }, each(none, 2)), model = Model()
@@ -142,6 +251,7 @@ test "it agrees with a map of every batch's keys" (steps: [Step], bits: Few) {
         index.put_summary("{name}", Summary.from_bytes(index.shape(), own.to_bytes()))
       }
       :remove(name) => expect index.remove("{name}") == (model.swap_remove("{name}") is not none)
+      :expire(name, cutoff) => expire_both(edit index, edit model, "{name}", "{cutoff}")
     }
 
     expect check_tree(index.tree).size == model.count((_, keys) => not keys.is_empty())
@@ -173,6 +283,28 @@ test "it still agrees as a deep tree grows, churns and shrinks" {
   }
 
   expect tallest >= 4 and index.tree.root.height <= 3
+}
+
+test "it still agrees as a deep tree expires to nothing, and a repeat changes nothing" {
+  var rng = random.new(each(1, 2))
+  var index = Index.new(Shape { bits: 200, hashes: 2 }, each(none, 2)), model = Model()
+  for name in 0..300 {
+    start = 100 + rng.below(600)
+    model["{name}"] = List.filled_by(rng.below(9), _ => "{start + rng.below(200)}")
+    index.put("{name}", model["{name}"])
+  }
+
+  expect index.tree.root.height >= 3
+  for cutoff in 100..=900 by 100 {
+    for name in 0..=300 { expire_both(edit index, edit model, "{name}", "{cutoff}") }
+    expect_agrees(index, model, List.filled_by(20, _ => "{100 + rng.below(800)}"))
+
+    groups = lowest_groups(index.tree)
+    for name in 0..300 { expect index.expire("{name}", "{cutoff}") == 0 }
+    expect lowest_groups(index.tree) == groups
+  }
+
+  expect index.size() == 300 and index.tree.root.children.is_empty()
 }
 
 // The next four tests fail if batches are grouped at random, or by the wrong half of their
