@@ -38,6 +38,12 @@ fn check_many_batches() {
   ensure(report.saturated_branches[0].batches.size == batch_count, "the root is flagged")
   ensure(report.saturated_batches.is_empty(), "no batch is flagged")
 
+  cutoff = key_of(10 * batch_count / 2)
+  dropped = order.sum(batch => index.expire("{batch}", cutoff) else panic("each batch is there"))
+  ensure(dropped == batch_count / 2 - 1, "the batches that are wholly below the cutoff expire")
+  ensure(index.candidates(cutoff).size == 2, "one that straddles the cutoff is still found")
+  ensure(index.lookup_cost(key_of(0)) == 1, "expired keys are gone from the root")
+
   for batch in order { ensure(index.remove("{batch}"), "each batch can be removed") }
   ensure(index.size() == 0 and index.report().branch_count == 1, "nothing is left")
 }
@@ -59,6 +65,16 @@ fn check_many_parts() {
   }
 
   ensure(index.report().saturated_batches == ["overlapping"], "only overlapping parts add up")
+
+  cutoff = key_of(500_005)
+  ensure(index.expire("cut", cutoff) == 50_000, "the part that straddles the cutoff stays")
+  ensure(index.expire("overlapping", cutoff) is some(dropped) and dropped > 0, "some parts expire")
+  for at in 0..keys.size by 5003 {
+    found = index.candidates(keys[at])
+    ensure(found.has("cut") == (keys[at] >= key_of(500_000)), "just the old parts are gone")
+    ensure(found.has("overlapping") or keys[at] < cutoff, "a key that's left is found")
+  }
+
   ensure(index.remove("cut") and index.remove("overlapping"), "each batch can be removed")
   ensure(index.candidates(keys[0]).is_empty(), "nothing is left")
 }
