@@ -150,10 +150,22 @@ pub fn Index.remove(edit self, name: Str) -> ignorable Bool {
   true
 }
 
-// Drops each of a batch's parts whose keys are all below the cutoff. Returns how many it dropped,
-// or none if no batch has this name. A part that reaches the cutoff stays whole, with its older
-// keys.
+// Drops each of a batch's parts whose keys are all below the cutoff, and keeps the others whole.
+// Returns how many it dropped, or none if no batch has this name.
 pub fn Index.expire(edit self, name: Str, cutoff: [u8]) -> ignorable Size? {
+  claim (result is none) == ((old self).summary(name) is none)
+  claim if (old self).summary(name) is some(before) {
+    @summary(name) is some(after)
+      and after.part_size == before.part_size
+      and identical(after.all_parts(), summaries.unexpired(before.all_parts(), cutoff))
+      and after.only_lost_keys_below(before, cutoff)
+      and result is some(count)
+      and count == before.all_parts().size - after.all_parts().size
+  }
+
+  claim if result is none or result == 0 { identical(self, old self) }
+  claim @only_differs_in(old self, name)
+
   summary = try @summary(name)
   dropped = summary.count_expired(cutoff)
 

@@ -6,7 +6,11 @@ import ./filter { hash_of }
 import ./summary { Mark, admits_as_its_parts_do, admits_more, none_grew_past, reads_back }
 import ./tree { Branch, Tree }
 
-pub type Change = put(Text, List<Text>) | put_summary(Text, Summary) | remove(Text)
+pub type Change =
+  | put(Text, List<Text>)
+  | put_summary(Text, Summary)
+  | remove(Text)
+  | expire(Text, List<u8>)
 
 // A batch that holds the key is among the candidates, whatever is then done to other batches.
 pub fn holder_is_found(
@@ -136,6 +140,35 @@ pub fn add_within_part_size(edit summary: Summary, key: [u8]) {
   summary.add(key)
 }
 
+// Expiring hides no batch from a key that the user kept, and adds no candidate for any key.
+pub fn expire_only_old_keys(
+  edit index: Index,
+  name: Text,
+  cutoff: [u8],
+  key: List<u8>,
+  batch: Text,
+) {
+  claim if (old index).candidates(key).has(batch) and (key >= cutoff or batch != name) {
+    index.candidates(key).has(batch)
+  }
+
+  claim if index.candidates(key).has(batch) { (old index).candidates(key).has(batch) }
+
+  index.expire(name, cutoff)
+}
+
+// Expiring a batch again with the same cutoff drops nothing and changes nothing. This returns the
+// index after each call, and what the second one dropped.
+pub fn expire_again(take index: Index, name: Text, cutoff: [u8]) -> (Index, Index, Size?) {
+  claim identical(result.0, result.1)
+  claim result.2 == if (old index).summary(name) is none { none } else { some(0) }
+
+  index.expire(name, cutoff)
+  once = copy index
+  dropped = index.expire(name, cutoff)
+  (once, index, dropped)
+}
+
 // A batch that was removed is never a candidate, whatever is then done to other batches.
 pub fn removed_stays_gone(edit index: Index, name: Text, key: [u8], later: [Change]) -> Bool {
   claim result
@@ -155,6 +188,7 @@ fn change_others(edit index: Index, name: Text, changes: [Change]) {
         index.put_summary(other, summary) catch _ {}
       }
       :remove(other) => if other != name { index.remove(other) }
+      :expire(other, cutoff) => if other != name { index.expire(other, cutoff) }
     }
   }
 }

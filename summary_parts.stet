@@ -149,20 +149,30 @@ fn Summary.push_part(edit self, take part: Part) {
 
 // Returns how many parts have only keys that are below the cutoff.
 internal fn Summary.count_expired(self, cutoff: [u8]) -> Size {
+  claim result == @all_parts().size - unexpired(@all_parts(), cutoff).size
+
   if not @several.is_empty() { return @several.count(part => part.bounds.are_below(cutoff)) }
   if @bounds is some(bounds) and bounds.are_below(cutoff) { 1 } else { 0 }
 }
 
 // Returns a summary of just the other parts.
 internal fn Summary.without_expired(self, cutoff: [u8]) -> Summary {
+  claim result.filter.shape == @filter.shape and result.part_size == @part_size
+  claim identical(result.all_parts(), unexpired(@all_parts(), cutoff))
+  claim result.only_lost_keys_below(self, cutoff)
+
   if @count_expired(cutoff) == 0 { return self }
 
   // If there was only one part then it has expired, and this stays empty.
   var kept = Summary.new(@filter.shape, @part_size)
-  for part in @several {
+  for done, part in @several {
+    invariant kept.filter.shape == @filter.shape and kept.part_size == @part_size
+    invariant identical(kept.all_parts(), unexpired(@several[..done], cutoff))
+
     if not part.bounds.are_below(cutoff) { kept.push_part(part) }
   }
 
+  proof expiring_only_loses_old_keys(self, kept, cutoff)
   kept
 }
 
@@ -189,6 +199,18 @@ spec fn Part.lets_through(self, key: [u8]) -> Bool {
 
 spec fn any_may_hold(parts: [Part], key: List<u8>) -> Bool {
   any part in parts { part.lets_through(key) }
+}
+
+// The parts that have a key at the cutoff or above, in order.
+internal spec fn unexpired(parts: [Part], cutoff: [u8]) -> [Part] {
+  parts.filter(part => cutoff <= part.bounds.high)
+}
+
+// Whether it lets no new key through, and gives the same answer as before from the cutoff on.
+internal spec fn Summary.only_lost_keys_below(self, before: Summary, cutoff: [u8]) -> Bool {
+  every key: List<u8> {
+    if @may_hold(key) { before.may_hold(key) } else { key < cutoff or not before.may_hold(key) }
+  }
 }
 
 // Whether each part is wholly before the later ones, and has the part size as its count. The last

@@ -134,6 +134,14 @@ proof fn cutting_goes_on(
   }
 }
 
+proof fn expiring_only_loses_old_keys(before: Summary, after: Summary, cutoff: [u8]) {
+  require identical(after.all_parts(), unexpired(before.all_parts(), cutoff))
+  claim after.only_lost_keys_below(before, cutoff)
+
+  admits_as_its_parts_do(before)
+  admits_as_its_parts_do(after)
+}
+
 proof fn plain_reads_back(summary: Summary) {
   require summary.part_size is none
   claim Summary.from_bytes(summary.filter.shape, summary.to_bytes()).is_copy_of(summary)
