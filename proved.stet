@@ -82,10 +82,10 @@ pub proof fn is_the_union_of_its_parts(summary: Summary) {
   }
 }
 
-pub type Step = add(List<u8>) | combine(Summary) | reload
+pub type Step = add(List<u8>) | combine(Summary) | reload | expire(List<u8>)
 
-// However a summary is cut, added to, combined or saved, it lets through no key that a plain one
-// wouldn't, if that was given the same keys.
+// However a summary is cut, added to, combined, saved or expired, it lets through no key that a
+// plain one wouldn't, if that was given the same keys and cutoffs.
 pub fn parts_add_no_candidate(
   shape: Shape,
   keys: [List<u8>],
@@ -102,8 +102,10 @@ pub fn parts_add_no_candidate(
   var divided = Summary.of_byte_keys(shape, keys, part_size)
   var plain = Summary.of_byte_keys(shape, keys)
   for step in steps {
-    // The two have the same overall bounds and bits, and parts can only rule more keys out.
-    invariant every mark: Mark { divided.has(mark) == plain.has(mark) }
+    // The plain one's bounds and bits cover the other's, and parts can only rule more keys out.
+    invariant every mark: Mark {
+      if divided.has(mark) { plain.has(mark) }
+    }
 
     match step {
       :add(added) => {
@@ -115,6 +117,7 @@ pub fn parts_add_no_candidate(
         plain.add_all(other)
       }
       :reload => reload(edit divided)
+      :expire(cutoff) => expire_both(edit divided, edit plain, cutoff)
     }
   }
 
@@ -129,6 +132,26 @@ fn reload(edit summary: Summary) {
   proof reads_back(summary)
   saved = summary.to_bytes()
   summary = Summary.from_bytes(summary.filter.shape, saved)
+}
+
+// A plain summary only expires if all its keys are old, and then so are all of the other's parts.
+fn expire_both(edit divided: Summary, edit plain: Summary, cutoff: List<u8>) {
+  proved require plain.part_size is none
+  proved require every mark: Mark {
+    if divided.has(mark) { plain.has(mark) }
+  }
+
+  claim divided.filter.shape == (old divided).filter.shape
+  claim plain.filter.shape == (old plain).filter.shape and plain.part_size is none
+  claim every mark: Mark {
+    if divided.has(mark) { plain.has(mark) }
+  }
+
+  proof is_the_union_of_its_parts(divided)
+  prove if divided.has(:reaches(cutoff)) { plain.has(:reaches(cutoff)) }
+  divided = divided.without_expired(cutoff)
+  plain = plain.without_expired(cutoff)
+  proof is_the_union_of_its_parts(divided)
 }
 
 // Adding a key takes no part past the part size. `Summary.add_all` claims the same for itself.
