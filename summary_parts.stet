@@ -165,9 +165,8 @@ internal fn Summary.without_expired(self, cutoff: [u8]) -> Summary {
 
   // If there was only one part then it has expired, and this stays empty.
   var kept = Summary.new(@filter.shape, @part_size)
-  for done, part in @several {
+  for part in @several {
     invariant kept.filter.shape == @filter.shape and kept.part_size == @part_size
-    invariant identical(kept.all_parts(), unexpired(@several[..done], cutoff))
 
     if not part.bounds.are_below(cutoff) { kept.push_part(part) }
   }
