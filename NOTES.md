@@ -19,7 +19,7 @@ summary drops nothing until all its keys are old. None of the ticket's cases has
    that I removed or replaced never comes back.
 5. The tree stays balanced, in whatever order batches come and go.
 6. The report flags every branch that's too saturated, and no other.
-7. Parts never give a candidate that the same keys in a plain summary wouldn't.
+7. Parts never give a candidate that the same keys and cutoffs in a plain summary wouldn't.
 8. No part ever grows past the part size, and the parts cut from keys given all at once never overlap.
 9. Expiring never makes a batch a candidate for a key that it wasn't a candidate for before.
 10. Expiring a batch again with the same cutoff drops nothing and changes nothing.

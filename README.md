@@ -36,6 +36,15 @@ fn main() {
   if archive.summary("census") is some(census) {
     Console.print("{census.parts().size} parts")  // 3 parts
   }
+
+  // Once you've deleted a batch's keys below a cutoff, drop the parts that held only those.
+  var logs = Index.new(Shape.for_keys(1000), part_size: 2)
+  logs.put("visits", ["2026-12-30", "2026-12-31", "2027-01-01", "2027-01-02"])
+  if logs.expire("visits", "2027") is some(dropped) {
+    Console.print("{dropped} dropped")  // 1 dropped
+  }
+
+  Console.print("{logs.candidates("2026-12-31")}")  // []
 }
 ```
 
@@ -48,6 +57,7 @@ an archive of 1,000 batches. Build it with `stet build demo/main.stet -o tmp/dem
 | `put(name, keys)` | Registers a batch, in place of any that has this name. It's cut into parts if the index has a part size. |
 | `put_summary(name, summary)` | Registers a summary as it is, plain or with any part size. It fails if that has another shape. |
 | `remove(name)` | Removes a batch, and says whether there was one. |
+| `expire(name, cutoff)` | Drops each of a batch's parts whose keys are all below the cutoff, which is text or bytes. Returns how many it dropped, or none if there's no such batch. |
 | `candidates(key)` | Returns the names of the batches that might hold the key, sorted. |
 | `report(threshold = 0.5)` | Flags each branch whose filter lets through at least this share of the keys that it doesn't hold, and each batch whose rate (see below) is at least that. Print it, or read its fields. |
 | `lookup_cost(key)` | Returns how many summaries a lookup of the key tests. |
@@ -106,6 +116,20 @@ So give a batch's keys all at once, or add them in order.
 **Each part reveals two real keys,** its least and its greatest, to anyone who can read the index or
 a saved summary. With a part size of 1 or 2, that can be every key.
 
+## Expiring old keys
+`expire` needs none of the batch's keys. The parts that stay are as they were, and the batch's own
+bounds and filter become their union. If none stays, it's still registered, like a batch with no keys.
+If you keep a saved summary beside the batch, save it again.
+
+**A part that begins below the cutoff but reaches it stays, whole,** since dropping it would hide keys
+that you still have. The batch is a candidate for that part's deleted keys until a later cutoff passes
+its greatest key. If the keys were given all at once or added in order, at most one part is like that.
+A plain summary is one part, so it only expires when all its keys are old. So use a part size for
+batches that you'll expire a little at a time.
+
+A call that drops anything copies the parts that stay, and places the batch in the tree as a
+replacement would. That took 17 ms for 20,000 parts of 1.2 KB, and 1 s for 5 million tiny ones.
+
 ## Speed
 bench/main.stet registers 5,000 batches of 2,000 keys in a random order, with filters of 60 KB. On one
 core it measured these times, in 390 MB. Calling `may_hold` on every summary took 80 to 850 µs a key.
@@ -128,27 +152,33 @@ These hold for all keys, shapes and part sizes, after any series of calls. They 
 keep their claims, and that memory doesn't run out.
 - A batch that was registered with a key is among that key's candidates, whatever is then done to
   other batches. That's also so if its summary was cut into parts, built a key at a time, combined
-  with another, or saved and read back.
+  with another, or saved and read back, and if it was expired with a cutoff at or below that key.
 - The candidates are exactly the batches whose own summaries let the key through, sorted, and none is
   named twice.
 - A summary has only what its keys put there. Its bounds are its least and greatest keys, and a bit is
   set only if one of its keys sets it, which is at most `hashes` bits for each. So it rules out a key
   that's outside the bounds, or that needs any other bit. How often that happens is only tested.
-  This doesn't cover a summary that was read from forged bytes.
+  This doesn't cover a summary that was read from forged bytes, or one that was expired, which has
+  just what the parts that stayed had.
 - What `to_bytes` wrote is always accepted by `from_bytes`, given the same shape, and has the same
   part size and parts, with the same bounds, bits and counts.
 - A summary lets a key through exactly if one of its parts does, and its own bounds and filter are the
   union of theirs.
-- However a summary is cut, added to, combined or saved, it lets through no key that a plain one
-  wouldn't, if that was given the same keys.
+- However a summary is cut, added to, combined, saved or expired, it lets through no key that a plain
+  one wouldn't, if that was given the same keys and cutoffs.
 - Adding and combining never take a part's count past the part size, though a larger part that's
   combined in is kept whole. A key that joins a part adds one to its count.
 - The parts cut from keys given all at once are in order and don't overlap. Each has the part size as
   its count, but the last may have less. That those counts are their numbers of different keys is only
   tested.
+- Expiring drops exactly the parts whose greatest keys are below the cutoff, and returns how many. The
+  others keep their order, bounds, filters and counts, and the summary keeps its part size or stays
+  plain. It returns none exactly if there's no such batch, and if it drops nothing it changes nothing.
+- Expiring never makes a batch a candidate for a key that it wasn't a candidate for before. Doing it
+  again with the same cutoff drops nothing and changes nothing.
 - Each branch's filter is the union of its children's, and its bounds are the narrowest around theirs.
-- Registering, replacing or removing a batch leaves every other as it was. A replaced batch has just
-  its new summary, and a removed one isn't a candidate until it's registered again.
+- Registering, replacing, expiring or removing a batch leaves every other as it was. A replaced batch
+  has just its new summary, and a removed one isn't a candidate until it's registered again.
 - The tree is balanced. All its batches are at the same depth, each branch has at most 8 children, and
   each but the root has at least 3. So its height grows with the logarithm of the number of batches.
 - The report flags each branch whose filter's `false_positive_rate()` is at least the threshold, and

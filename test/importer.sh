@@ -26,4 +26,6 @@ diff - printed.txt <<'END'
 ["may"]
 0 of 1 branch saturated
 3 parts
+1 dropped
+[]
 END
