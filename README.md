@@ -148,56 +148,70 @@ A batch that's removed or replaced is found by looking up its least key, so that
 thousands of batches have the same one.
 
 ## What's proved
-These hold for all keys, shapes and part sizes, after any series of calls. They assume that Stet's own libraries
-keep their claims, and that memory doesn't run out.
+These hold for all keys, shapes and part sizes, after any series of calls. They assume that Stet's own
+libraries keep their claims, and that memory doesn't run out. None of them says how long a call takes,
+or how often a candidate is false.
+
+**Lookups**
 - A batch that was registered with a key is among that key's candidates, whatever is then done to
   other batches. That's also so if its summary was cut into parts, built a key at a time, combined
   with another, or saved and read back, and if it was expired with a cutoff at or below that key.
-- The candidates are exactly the batches whose own summaries let the key through, sorted, and none is
-  named twice.
-- A summary has only what its keys put there. Its bounds are its least and greatest keys, and a bit is
-  set only if one of its keys sets it, which is at most `hashes` bits for each. So it rules out a key
-  that's outside the bounds, or that needs any other bit. How often that happens is only tested.
-  This doesn't cover a summary that was read from forged bytes, or one that was expired, which has
-  just what the parts that stayed had.
-- What `to_bytes` wrote is always accepted by `from_bytes`, given the same shape, and has the same
-  part size and parts, with the same bounds, bits and counts.
-- A summary lets a key through exactly if one of its parts does, and its own bounds and filter are the
+- The candidates are exactly the batches whose own summaries let the key through. They're sorted, and
+  none is named twice.
+- `lookup_cost` counts the root, and the children of each branch that's reached and lets the key
+  through. A batch counts once, however many of its parts are read.
+
+**Summaries and parts**
+- A summary that you build from keys has the least and the greatest as its bounds, and just the bits
+  that they set, at most `hashes` for each. It rules out a key that's outside those bounds, or that
+  needs any other bit.
+- A summary lets a key through exactly if one of its parts does. Its own bounds and filter are the
   union of theirs.
-- However a summary is cut, added to, combined, saved or expired, it lets through no key that a plain
-  one wouldn't, if that was given the same keys and cutoffs.
+- Parts never add a candidate. However a summary is cut, added to, combined, saved or expired, it lets
+  through no key that a plain one with the same keys and cutoffs would rule out.
 - Adding and combining never take a part's count past the part size, though a larger part that's
-  combined in is kept whole. A key that joins a part adds one to its count.
+  combined in is kept whole. This limits the count, and not the keys: `add` doesn't count a key that
+  the last part already lets through, so a saturated part can take in any number.
 - The parts cut from keys given all at once are in order and don't overlap. Each has the part size as
-  its count, but the last may have less. That those counts are their numbers of different keys is only
-  tested.
-- Expiring drops exactly the parts whose greatest keys are below the cutoff, and returns how many. The
-  others keep their order, bounds, filters and counts, and the summary keeps its part size or stays
-  plain. It returns none exactly if there's no such batch, and if it drops nothing it changes nothing.
-- Expiring never makes a batch a candidate for a key that it wasn't a candidate for before. Doing it
-  again with the same cutoff drops nothing and changes nothing.
-- Each branch's filter is the union of its children's, and its bounds are the narrowest around theirs.
+  its count, but the last may have less.
+- `from_bytes` accepts whatever `to_bytes` wrote, given the same shape. The summary that it returns has
+  the same part size and parts, with the same bounds, bits and counts.
+
+**Changes**
 - Registering, replacing, expiring or removing a batch leaves every other as it was. A replaced batch
   has just its new summary, and a removed one isn't a candidate until it's registered again.
+- Expiring drops exactly the parts whose greatest keys are below the cutoff. It returns how many, or
+  none exactly if there's no such batch. If it drops nothing, it changes nothing.
+- The parts that stay keep their order, bounds, filters and counts, even if those include keys that
+  you've deleted. The summary keeps its part size, or stays plain.
+- Expiring never makes a batch a candidate for a key that it wasn't a candidate for before. Doing it
+  again with the same cutoff drops nothing and changes nothing.
+- `names` and `size` are those of the registered batches.
+
+**The tree and the report**
+- Each branch's filter is the union of its children's, and its bounds are the narrowest around theirs.
 - The tree is balanced. All its batches are at the same depth, each branch has at most 8 children, and
   each but the root has at least 3. So its height grows with the logarithm of the number of batches.
-- The report flags each branch whose filter's `false_positive_rate()` is at least the threshold, and
-  each batch in the tree whose summary's is, once, and no other. A flagged branch has its own depth,
-  bounds, batches, `fill()` and rate, and the height and the number of branches are right. Working out
-  a filter's fill and rate, and a summary's rate from its parts', is only tested.
-- `names` and `size` are those of the registered batches. `lookup_cost` counts the root, and the
-  children of each branch that's reached and lets the key through.
-- Every call ends, and none panics, apart from the two mistakes below. That includes `from_bytes` on
-  any bytes. No recursion is more than 21 levels deep.
+- The report flags exactly the branches and batches whose `false_positive_rate()` is at least the
+  threshold, once each. A batch with no keys is never flagged.
+- The report has the tree's height and number of branches, and each flagged branch's own depth, bounds,
+  batches, fill and rate.
+
+**Every call** ends, and none panics, apart from the mistakes under "What's checked at run time". That
+includes `from_bytes` on any bytes. No recursion is more than 21 levels deep.
 
 ## What's only tested
-- That a filter for 100 keys or more has about the false positive rate that it was sized for, and that
-  `bits_set`, `fill` and `false_positive_rate` measure it correctly.
+- That a filter for 100 keys or more has about the false positive rate that it was sized for.
+- That `bits_set`, `fill` and `false_positive_rate` are worked out correctly, for a filter and for a
+  summary in parts. The report relies on these.
+- That a part cut from keys given all at once has as many different keys as its count says, and no
+  bits but theirs.
 - That similar batches end up together, and so how much of the tree a lookup skips.
 - That a summary of one part takes one filter's memory.
 - The default threshold, and how a report or a failure is printed.
 - That a summary which an earlier version saved still holds its keys, and that a damaged one, or one
-  of another shape, is refused. The checksum is for accidents, and won't stop a forgery.
+  of another shape, is refused. The checksum is for accidents. It won't stop a forgery, which can hide
+  a batch's keys.
 
 The tests also compare the index with a map of every batch's keys, and the report with one that's
 worked out bit by bit, through thousands of changes. They compare a summary's parts and rate with a
