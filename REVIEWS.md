@@ -73,3 +73,92 @@ summaries in place of 33. `for_keys(1)` lets through 1.7%.
 - False positive rates from 0.9 to 0.0001, which were about as sized and as reported.
 - Adding the package to a new project and releasing that, and `stet release` of the package itself.
   Both pass.
+
+## 2027-01-08, at f145aca
+A second review of the same code, which looked where the one above didn't. One bug, again of speed.
+No wrong answer, lost key or panic was seen.
+
+### Bug: a night's expiry takes minutes if batches have daily parts and span the same dates
+This is the ticket's own job, for 5,000 batches that each have a part for each of 360 days. The part
+size is half of the shape's n, as README.md advises. Build it with `stet build`, in a project that
+has added the package. It takes 660 MB.
+
+```stet
+import splitmix
+import local/bloomtree { Index, Shape }
+
+const index_count = 1  // Make this 5000 to compare.
+
+fn key(batch: Int, n: Int) -> Text {  // 50 keys a day, such as "2026-017/<random id>"
+  "2026-{(n / 50).zero_pad(3)}/{splitmix.mix(u64(batch * 18_000 + n)).hex(16)}"
+}
+
+fn main() {
+  var indexes = List.filled(index_count, Index.new(Shape.for_keys(100), part_size: 50))
+  start = Clock.monotonic()
+  for b in 0..5000 {
+    indexes[b % index_count].put("{b}", List.filled_by(18_000, n => key(b, n)))
+  }
+
+  night = Clock.monotonic()
+  for b in 0..5000 { indexes[b % index_count].expire("{b}", "2026-001") }  // Each drops 1 of 360.
+  Console.print("registered in {night - start}, expired in {Clock.monotonic() - night}")
+}
+```
+
+**The right answer** is a few seconds. README.md says that an expiry copies the parts that stay and
+places the batch, and gives 17 ms for 20,000 parts, which would be 1.5 s for these 1.8 million.
+NOTES.md says that placing a batch is a limited search.
+
+**The program** took 126 s to expire them, or 25 ms for each batch. With each batch in an index of its
+own, the same calls took 0.4 s. Of the times to register, about 40 s is making and cutting the keys,
+or 8 s for 1,000 batches.
+
+| What differs | Registering | Expiring |
+|-|-:|-:|
+| Nothing (two runs) | 98 s, 114 s | 124 s, 126 s |
+| Each batch has its own index | 41 s | 0.4 s |
+| Each key begins with its batch's number | 38 s | 0.2 s |
+| 1,000 batches | 11 s | 11 s |
+| 12 monthly parts: `for_keys(3000)`, part size 1,500, and a month expires | 37 s | 19 s |
+
+It may be the same fault as the bug above, but here no batch is larger than another, and none has
+over 360 parts. So try a fix on both. It's also worse than item 4 above, with an eighth of the batches.
+
+### For the owner to decide
+Each was tried.
+1. **In that same archive, a lookup takes 50 ms,** and 6.6 ms with monthly parts. It tests 6,200
+   summaries for 5,000 batches, and reads their parts one by one. This is items 4 and 6 above together.
+   README.md's slowest lookup for 5,000 batches is 50 µs.
+2. **A deleted key can still be read after it has expired,** if it's the least of a part that stays.
+   I put "2026-12-31/ann@example.com" and a key from 2027 in one part, and expired it below "2027".
+   The saved bytes still had that address. NOTES.md allows this, but it matters if keys are deleted
+   for privacy.
+3. **Combining plain summaries into one with a part size makes a part of each.** 1,000 summaries of 5
+   keys, with `for_keys(10_000)` and part size 5,000, made 1,000 parts and saved as 11.7 MB. If each
+   is given the part size too, they make one part of 12 KB.
+4. **Under `must only panic explicitly`, a caller's `add_all` isn't proved safe if the shape came from
+   `index.shape()`.** For `var s = Summary.new(index.shape())` and then
+   `s.add_all(Summary.of(index.shape(), ["q"]))`, `stet prove --thorough` says that a release would
+   reject it. It passes if the shape is straight from `Shape.for_keys`, or if the caller compares the
+   two shapes first. This may be a limit of Stet's.
+
+As the owner has settled, a least key that all batches share slows removal, and so replacement. With
+one header key in each of 20,000 batches, replacing them all took 23 to 42 s, and without it 0.6 s at
+most.
+
+### What else was tried
+- 40,000 batches with ranges of their own, in four orders and with four spellings of keys, such as
+  customer/orders/day. A lookup tested 33 to 38 summaries on average in every case.
+- Registering, replacing and removing 20,000 batches in three orders, with ranges that touch, overlap
+  or nest, keys in common, 2,000-byte prefixes, one wide or saturated batch, and one key of 1 MB.
+- The same program built natively, for JavaScript and for Wasm. All three gave the same 360,000 shapes,
+  saved bytes, expiry counts, candidates and report, with non-ASCII names and keys.
+- 300 plain summaries of different shapes, saved by 65a2cdc, 742caa9 and this version. The bytes agree.
+- 16 tasks that each looked keys up in one index, while changing and expiring their own copies of it.
+- Peak memory after copying, adding to and expiring summaries, with 400 MB of filters. A summary took
+  one filter, and the index 1.25 to 1.4 for each batch, as README.md says.
+- Breaking a summary or an index from outside, by its fields, a borrow, JSON or a private module. None
+  of it compiles.
+- `for_keys` with rates of 0, 1, NaN, infinity and the floats next to 0 and 1, and with 2^56 keys. Parts
+  with counts of 2^56. 3 million keys of which only 3 differ, and a million added in falling order.
