@@ -1,11 +1,7 @@
 # Notes
 
 ## Open questions about the spec
-**Should expiring drop a part that begins below the cutoff, but ends at it or above?** The ticket says
-to drop "the parts that begin below the cutoff", but that breaks rule 1. Expiring b–d below c would
-lose d, which is still in the batch. So such a part stays, whole, until a cutoff passes its greatest
-key. The price is that the batch is still a candidate for that part's deleted keys, and a plain
-summary drops nothing until all its keys are old. None of the ticket's cases has such a part.
+None.
 
 ## Rules that must always hold
 1. A batch that holds my key is always among the candidates, however its summary was cut, added to,
@@ -46,6 +42,8 @@ summary drops nothing until all its keys are old. None of the ticket's cases has
 
 ### Settled by the owner
 - A key is any bytes, ordered byte by byte.
+- Expiring drops a part only if its greatest key is below the cutoff. One that reaches the cutoff stays
+  whole, and the batch is still a candidate for that part's deleted keys.
 - Batches are similar by the keys that they seem to share, and after that by how near their bounds are.
 - A put does a limited search for its group, and batches aren't regrouped later. So a large archive is
   grouped poorly if all its batches have the same least and greatest keys, and less well if a few have

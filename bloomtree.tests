@@ -194,6 +194,16 @@ test "a key at or above the cutoff is still found, even if its part begins below
   expect index.expire("one", each("c", "d")) == 0 and index.candidates("d") == ["one"]
 }
 
+test "a part stays whole until the cutoff passes its greatest key" {
+  var index = Index.new(one_bit, part_size: 2)
+  index.put("one", ["b", "d", "m", "p"])
+  expect index.expire("one", "c") == 0 and index.expire("one", "d") == 0
+  for key in ["b", "d"] { expect index.candidates(key) == ["one"] }
+
+  expect index.expire("one", "e") == 1 and index.candidates("m") == ["one"]
+  for key in ["b", "d"] { expect index.candidates(key) == [] }
+}
+
 test "an expired summary keeps its own part size, and its parts' unknown counts" {
   var index = Index.new(one_bit, each(none, 1)), summary = Summary.of(one_bit, ["a", "b"], 3)
   summary.add_all(Summary.of(one_bit, ["k", "m"]))

@@ -122,7 +122,7 @@ fn Model.add_part(edit self, part: ModelPart) {
   }
 }
 
-// Unlike the ticket, this keeps a part that has any key left, as rule 1 in NOTES.md needs.
+// A part stays, whole, if it has any key left.
 fn Model.expire(edit self, cutoff: List<u8>) -> Int {
   before = @parts.size
   @parts.retain(part => part.keys.any(key => key >= cutoff))
