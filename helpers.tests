@@ -1,3 +1,4 @@
+import tasks
 import ./filter { Count, Filter, Shape }
 import ./report { report_on }
 import ./summary { Summary }
@@ -21,6 +22,12 @@ pub fn parts_of(summary: Summary) -> Text {
       "{part.bounds.low.utf8_lossy()}-{part.bounds.high.utf8_lossy()} ({count})"
     })
     .join(", ")
+}
+
+// Fails the test if the work goes over a limit. A test counts calls and loop passes in place of
+// time, so the outcome is the same on any machine.
+pub fn within_work<R: Copy + Owned>(limit: Duration, work: concurrent fn() -> R) -> R {
+  tasks.isolated(limits: tasks.Limits { cpu: :total(limit) }, work)
 }
 
 // Checks the rules of a whole tree, and returns the names of its batches, sorted.

@@ -3,6 +3,7 @@
 
 part proofs/tree
 
+import cost
 import ./filter { Shape, hash_of }
 import ./similarity { Distance, distance }
 import ./summary { Mark, Summary, admits_its_least_key, admits_more }
@@ -291,6 +292,10 @@ fn Node.distance_to(self, newcomer: Summary) -> Distance {
 // uses up a probe, and it gives up when there are none left.
 fn Branch.first_candidate(self, key: [u8], hash: u64, edit probes: Size) -> Frozen<Batch>? {
   decreases @height
+  claim probes <= old probes
+
+  // Probes only limit the work if each takes little, however large the batch that it tests.
+  claim cost.steps() <= 1 + (old probes - probes) * (key.size + @summary.filter.shape.hashes + 8)
 
   for child in @children {
     if probes == 0 { return none }
