@@ -19,6 +19,7 @@ None.
 8. No part ever grows past the part size, and the parts cut from keys given all at once never overlap.
 9. Expiring never makes a batch a candidate for a key that it wasn't a candidate for before.
 10. Expiring a batch again with the same cutoff drops nothing and changes nothing.
+11. Registering, replacing, expiring or removing a batch never has to read through another's parts.
 
 ## Other rules that a user would notice
 - A batch with no keys is registered, but is never a candidate and isn't in the tree or the report.

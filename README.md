@@ -142,7 +142,9 @@ core it measured these times, in 390 MB. Calling `may_hold` on every summary too
 
 Where branches are saturated, a new batch finds those like it by looking up its least and greatest
 keys. So a large archive is grouped less well if similar batches share neither of those keys, or if
-all batches share both.
+all batches share both. That search goes by each batch's overall bounds and filter, so it takes no
+longer if they have many parts. But it stops at a large batch whose overall filter is full, and so can
+miss a similar one behind it.
 
 A batch that's removed or replaced is found by looking up its least key, so that takes longer if
 thousands of batches have the same one.

@@ -391,7 +391,7 @@ fn keys_about(topic: Size) -> List<Text> {
 }
 
 test "batches that share keys are grouped, even if the top of the tree is saturated" {
-  var index = Index.new(Shape.for_keys(200))
+  var index = Index.new(Shape.for_keys(200), each(none, 10))
   for n in 0..2000 { index.put("{n}", keys_about(n % 200)) }
   expect index.report().saturated_branches.any(branch => branch.depth == 1)
 

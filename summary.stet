@@ -175,10 +175,13 @@ pub fn Summary.may_hold(self, key: [u8]) -> Bool { @admits(key, hash_of(key)) }
 
 // Does the same for a caller that has already hashed the key.
 internal fn Summary.admits(self, key: [u8], hash: u64) -> Bool {
-  @bounds is some(bounds)
-    and bounds.low <= key <= bounds.high
-    and @filter.may_hold(hash)
+  @admits_overall(key, hash)
     and (@several.is_empty() or @several.any(part => part.admits(key, hash)))
+}
+
+// Tests just the summary's own bounds and filter, which may let through more than its parts do.
+internal fn Summary.admits_overall(self, key: [u8], hash: u64) -> Bool {
+  @bounds is some(bounds) and bounds.low <= key <= bounds.high and @filter.may_hold(hash)
 }
 
 fn widen(edit bounds: Bounds?, low: [u8], high: [u8]) {

@@ -288,8 +288,9 @@ fn Node.distance_to(self, newcomer: Summary) -> Distance {
   whole
 }
 
-// Returns the first batch below this branch whose summary admits the key. Each child that's tested
-// uses up a probe, and it gives up when there are none left.
+// Returns the first batch below this branch whose overall bounds and filter admit the key, since
+// those are all that `distance` compares. Each child that's tested uses up a probe, and it gives up
+// when there are none left.
 fn Branch.first_candidate(self, key: [u8], hash: u64, edit probes: Size) -> Frozen<Batch>? {
   decreases @height
   claim probes <= old probes
@@ -300,7 +301,7 @@ fn Branch.first_candidate(self, key: [u8], hash: u64, edit probes: Size) -> Froz
   for child in @children {
     if probes == 0 { return none }
     probes -= 1
-    if not child.summary().admits(key, hash) { continue }
+    if not child.summary().admits_overall(key, hash) { continue }
     match child {
       :leaf(batch) => return batch
       :branch(branch) => {
