@@ -112,6 +112,33 @@ test "a summary is registered as it is, whatever the index's part size" {
   expect parts_of(try index.summary("plain")) == "a-c (unknown)"
 }
 
+// Registers a summary, both as it is and once it has been saved and loaded, and looks keys up.
+fn expect_candidate(summary: Summary, found: [Text], not_found: [Text]) {
+  var index = Index.new(one_bit, part_size: 2)
+  index.put_summary("one", each(copy summary, Summary.from_bytes(one_bit, summary.to_bytes())))
+  for key in found { expect index.candidates(key) == ["one"] }
+  for key in not_found { expect index.candidates(key) == [] }
+}
+
+test "a key is found in parts that are out of order" {
+  summary = added_singly(one_bit, ["m", "p", "b", "d", "x"], 2)
+  expect parts_of(summary) == "m-p (2), b-d (2), x-x (1)"
+  expect_candidate(summary, ["b", "c", "n", "x"], ["a", "e", "q"])
+}
+
+test "a key is found in a part that began in order, and then grew over an earlier one" {
+  summary = added_singly(one_bit, ["b", "d", "m", "a"], 2)
+  expect parts_of(summary) == "b-d (2), a-m (2)"
+  expect_candidate(summary, ["a", "c", "e", "m"], ["n"])
+}
+
+test "a key is found in a part that has another within it" {
+  var summary = Summary.of(one_bit, ["a", "z"], 2)
+  summary.add_all(Summary.of(one_bit, ["c", "d"], 2))
+  expect parts_of(summary) == "a-z (2), c-d (2)"
+  expect_candidate(summary, ["b", "c", "m", "z"], [])
+}
+
 fn three_parts() -> Index {
   var index = Index.new(one_bit, part_size: 2)
   index.put("one", ["b", "d", "m", "p", "x"])

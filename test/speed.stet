@@ -1,5 +1,5 @@
 // Times archives whose batches have many parts, in a built program.
-import bloomtree { Index, Shape }
+import bloomtree { Index, Shape, Summary }
 
 fn ensure(holds: Bool, rule: Str) {
   if not holds { panic("it isn't true that {rule}") }
@@ -49,8 +49,32 @@ fn check_either_order(even_keys: [Text]) {
   ensure(last.candidates("k0000001") == ["s0"], "just its holder is found, with big last")
 }
 
+fn check_lookups(even_keys: [Text]) {
+  var index = Index.new(Shape.for_keys(10), part_size: 10)
+  index.put("big", even_keys)
+  look_up_each(index, even_keys)
+
+  saved = (index.summary("big") else panic("it was just registered")).to_bytes()
+  index.put_summary("big", Summary.from_bytes(index.shape(), saved))
+  look_up_each(index, even_keys)
+
+  ensure(index.expire("big", "k1000000") == 50_000, "half of the parts expire")
+  look_up_each(index, even_keys[500_000..])
+}
+
+fn look_up_each(index: Index, keys: [Text]) {
+  start = Clock.monotonic()
+  for key in keys {
+    ensure(index.candidates(key) == ["big"], "each key is found")
+    ensure(Clock.monotonic() - start < 10s, "the lookups take under 10 s in all")
+  }
+
+  Console.print("{keys.size} lookups took {Clock.monotonic() - start}")
+}
+
 fn main() {
   even_keys = List.filled_by(1_000_000, n => key_of(2 * n))
   check_nightly_expiry()
+  check_lookups(even_keys)
   check_either_order(even_keys)
 }
