@@ -20,6 +20,8 @@ None.
 9. Expiring never makes a batch a candidate for a key that it wasn't a candidate for before.
 10. Expiring a batch again with the same cutoff drops nothing and changes nothing.
 11. Registering, replacing, expiring or removing a batch never has to read through another's parts.
+12. If a batch's parts are in order and don't overlap, the time to test it for a key grows only with
+    the logarithm of their number, however they came to be so.
 
 ## Other rules that a user would notice
 - A batch with no keys is registered, but is never a candidate and isn't in the tree or the report.
@@ -33,6 +35,8 @@ None.
   an unknown count. Nothing joins it after that.
 - A part's count isn't always its number of different keys. It leaves out a key that the part already
   let through, even falsely, and counts twice a key that two joined parts both had.
+- Parts are in order if each one's greatest key is below the next one's least. So parts that only touch,
+  or that fall, are read one by one, until an expiry leaves the rest in order.
 - A part's bounds and count still include any deleted keys that it kept through an expiry.
 - An expiry that drops a part places the batch in the tree afresh, as replacing it would. One that
   drops none leaves it where it is.

@@ -105,9 +105,13 @@ measured for 2,000 batches of random keys, typically 150 of them and at most 22,
 | `for_keys(500)` | 250 | 0.2 | 3.4 MB |
 | `for_keys(22_000)` | none | 0.01 | 63 MB |
 
-Don't go much lower. Each part has a whole filter however few keys it holds, and a lookup that gets past
-a batch's overall filter reads its parts' bounds one by one, which took 20 µs to find a key among 10,000
-parts. Parts don't make a branch any emptier, so the report still flags those above a large batch.
+Don't go much lower, since each part has a whole filter however few keys it holds. Parts don't make a
+branch any emptier, so the report still flags those above a large batch.
+
+If a batch's parts are in order and don't overlap, a lookup finds the key's part by a binary search,
+which took under 1 µs among 100,000 parts. That's so if the keys were given all at once or added in
+rising order, and still so once the summary has been expired, or saved and loaded. If even one part is
+out of order, a lookup reads them one by one, which took 300 µs among as many.
 
 **Keys that are added singly and out of order make overlapping parts, whose false candidates add up.**
 Fifty parts that each let through 1% have a rate of 1% if they're apart, and 50% if they all overlap.
@@ -169,6 +173,7 @@ or how often a candidate is false.
   needs any other bit.
 - A summary lets a key through exactly if one of its parts does. Its own bounds and filter are the
   union of theirs.
+- A summary always knows whether its parts are in order and don't overlap, however it was made.
 - Parts never add a candidate. However a summary is cut, added to, combined, saved or expired, it lets
   through no key that a plain one with the same keys and cutoffs would rule out.
 - Adding and combining never take a part's count past the part size, though a larger part that's
@@ -209,6 +214,9 @@ includes `from_bytes` on any bytes. No recursion is more than 21 levels deep.
 - That a part cut from keys given all at once has as many different keys as its count says, and no
   bits but theirs.
 - That similar batches end up together, and so how much of the tree a lookup skips.
+- That a key is tested in logarithmic time among parts that are in order, and that changing a batch
+  doesn't read through another's parts. One piece of that is proved: in the search for a similar batch,
+  the work of testing each one has a limit that doesn't depend on its parts.
 - That a summary of one part takes one filter's memory.
 - The default threshold, and how a report or a failure is printed.
 - That a summary which an earlier version saved still holds its keys, and that a damaged one, or one
@@ -218,7 +226,7 @@ includes `from_bytes` on any bytes. No recursion is more than 21 levels deep.
 The tests also compare the index with a map of every batch's keys, and the report with one that's
 worked out bit by bit, through thousands of changes. They compare a summary's parts and rate with a
 model that keeps each part's keys. test/large.stet does 20,000 batches, and batches of 100,000 parts,
-and test/importer.sh runs the example above in a new project.
+test/speed.stet times such archives, and test/importer.sh runs the example above in a new project.
 
 ## What's checked at run time
 Two mistakes of a caller's panic: a report's threshold that isn't above 0 and at most 1, and

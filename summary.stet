@@ -16,6 +16,8 @@ pub type Summary {
   // and filter, so just its count is kept.
   several: List<Part> = [],
   lone_count: Count? = none,
+  // Whether a key's part can be found by a binary search. This isn't saved.
+  is_in_order: Bool = true,
 }
   // A lookup of its least key finds it, which is how the tree finds a batch to remove.
   claim if @bounds is some(known) {
@@ -26,6 +28,7 @@ pub type Summary {
   // A plain summary has at most one part, whose count is unknown.
   claim if @part_size is none { @several.is_empty() and @lone_count is none }
   claim @several.size != 1
+  claim @is_in_order == are_in_order(@several)
   claim every part in @several { part.filter.shape == @filter.shape }
   // Its own bounds and filter are the union of its parts'.
   claim @several.is_empty()
@@ -175,8 +178,7 @@ pub fn Summary.may_hold(self, key: [u8]) -> Bool { @admits(key, hash_of(key)) }
 
 // Does the same for a caller that has already hashed the key.
 internal fn Summary.admits(self, key: [u8], hash: u64) -> Bool {
-  @admits_overall(key, hash)
-    and (@several.is_empty() or @several.any(part => part.admits(key, hash)))
+  @admits_overall(key, hash) and (@several.is_empty() or @any_part_admits(key, hash))
 }
 
 // Tests just the summary's own bounds and filter, which may let through more than its parts do.

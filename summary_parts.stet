@@ -60,6 +60,22 @@ fn Part.admits(self, key: [u8], hash: u64) -> Bool {
   @bounds.low <= key <= @bounds.high and @filter.may_hold(hash)
 }
 
+fn Summary.any_part_admits(self, key: [u8], hash: u64) -> Bool {
+  claim result == any part in @several { part.admits(key, hash) }
+
+  if not @is_in_order { return @several.any(part => part.admits(key, hash)) }
+
+  // Only the first part that reaches the key can cover it.
+  at = @several.partition_point(part => part.bounds.are_below(key))
+  @several.get(at) is some(part) and part.admits(key, hash)
+}
+
+// Only the last part ever changes, so only it can put the parts out of order.
+fn last_is_in_order(parts: [Part]) -> Bool {
+  [.., previous, last] = parts else return true
+  previous.bounds.are_below(last.bounds.low)
+}
+
 fn Part.of_key(shape: Shape, key: [u8]) -> Part {
   claim result.filter.shape == shape and result.count == 1 and result.may_hold(key)
   claim every mark: Mark { result.has(mark) == leaves(shape, key, mark) }
@@ -98,6 +114,7 @@ fn Summary.add_to_parts(edit self, key: [u8], part_size: Count) {
     last.bounds.widen(key, key)
     last.filter.add(hash)
     last.count = count
+    @is_in_order = @is_in_order and last_is_in_order(@several)
   } else {
     @lone_count = count
   }
@@ -119,6 +136,7 @@ fn Summary.add_part(edit self, take part: Part, part_size: Count) {
     last.bounds.widen(part.bounds.low, part.bounds.high)
     last.filter.add_all(part.filter)
     last.count = count
+    @is_in_order = @is_in_order and last_is_in_order(@several)
   } else {
     @lone_count = count
   }
@@ -145,6 +163,7 @@ fn Summary.push_part(edit self, take part: Part) {
   widen(edit @bounds, part.bounds.low, part.bounds.high)
   @filter.add_all(part.filter)
   @several.push(part)
+  @is_in_order = @is_in_order and last_is_in_order(@several)
 }
 
 // Returns how many parts have only keys that are below the cutoff.
@@ -212,13 +231,17 @@ internal spec fn Summary.only_lost_keys_below(self, before: Summary, cutoff: [u8
   }
 }
 
-// Whether each part is wholly before the later ones, and has the part size as its count. The last
-// may have less.
-internal spec fn are_cut(parts: [Part], part_size: Int) -> Bool {
+// Whether each part is wholly before the later ones.
+spec fn are_in_order(parts: [Part]) -> Bool {
   every at, part in parts {
-    part.count is some(count)
-      and (count == part_size or at == parts.size - 1 and count < part_size)
-      and every earlier in 0..at { parts[earlier].bounds.high < part.bounds.low }
+    every earlier in 0..at { parts[earlier].bounds.high < part.bounds.low }
+  }
+}
+
+// Whether the parts are in order, and each has the part size as its count. The last may have less.
+internal spec fn are_cut(parts: [Part], part_size: Int) -> Bool {
+  are_in_order(parts) and every at, part in parts {
+    part.count is some(count) and (count == part_size or at == parts.size - 1 and count < part_size)
   }
 }
 
