@@ -86,6 +86,9 @@ of a large tree. If it flags the lowest branches then lookups are testing most b
 flags batches then you're opening them for nothing. Either way, build a new index with more bits, or
 if only the large batches are flagged, with a part size.
 
+If you'll expire batches a little at a time, go by "Sizes for batches that expire" instead, and not by
+this section or the next.
+
 Keys are ordered by their bytes, so write numbers with leading zeros or in big-endian form, and the
 bounds will rule more out.
 
@@ -128,11 +131,44 @@ If you keep a saved summary beside the batch, save it again.
 **A part that begins below the cutoff but reaches it stays, whole,** since dropping it would hide keys
 that you still have. The batch is a candidate for that part's deleted keys until a later cutoff passes
 its greatest key. If the keys were given all at once or added in order, at most one part is like that.
-A plain summary is one part, so it only expires when all its keys are old. So use a part size for
-batches that you'll expire a little at a time.
+A plain summary is one part, so it only expires when all its keys are old.
+
+**Keys that were added out of order may not expire.** One recent key keeps its whole part, so if old
+and new keys were added singly and mixed together, every part may stay. Give a batch's keys all at
+once, or add them in rising order. To mend a batch, `put` its remaining keys.
 
 A call that drops anything copies the parts that stay, and places the batch in the tree as a
 replacement would. That took 17 ms for 20,000 parts of 1.2 KB, and 1 s for 5 million tiny ones.
+
+### Sizes for batches that expire
+Only whole parts expire, and with the sizes under "Choosing a part size" a typical batch is one part.
+So for batches that you'll expire daily, **make the part size the number of keys that a batch has for
+one day, and the shape's n twice that.** For 100 keys a day, that's
+`Index.new(Shape.for_keys(200), part_size: 100)`. For another period, count the keys in that period.
+Begin each key with its date.
+
+The days needn't be equal. If the keys were given all at once or added in order, just one part can
+straddle the cutoff, so the batch keeps less than a part's worth of deleted keys.
+
+The price is a filter and two keys for each part, and one more filter for the batch. With this shape
+that's about 2.4 bytes a key, and 250 for each part if keys are short. The overall filters also fill up,
+so the report flags the branches. If the batches span the same dates, a lookup then tests nearly all of
+them. A larger n makes lookups faster, but every part's filter grows with it.
+
+bench/expiry.stet measured this on one core, for 5,000 batches that span the same dates. A night's
+expiry drops one day from each of them.
+
+| A batch has | Shape | Part size | Memory | Lookup | A night's expiry |
+|-|-|-:|-:|-:|-:|
+| 30 days of 100 keys | `for_keys(200)`, as advised | 100 | 75 MB | 3.5 ms | 0.3 s |
+| 30 days of 100 keys | `for_keys(3000)` | 100 | 610 MB | 1 ms | 2.5 s |
+| 30 days of 100 keys | `for_keys(30_000)` | 100 | 5,700 MB | 0.1 ms | 3 s |
+| 30 days of 100 keys | `for_keys(30_000)` | 15,000 | 220 MB | 0.1 ms | Drops nothing |
+| 360 days of 50 keys | `for_keys(100)`, as advised | 50 | 680 MB | 5 ms | 0.6 s |
+
+Both times grow with the number of batches. With 20,000 in the first row, a lookup took 14 ms and a
+night's expiry 6 s. With the advised sizes, a lookup also gives about one false candidate for each
+4,000 batches that span its key.
 
 ## Speed
 bench/main.stet registers 5,000 batches of 2,000 keys in a random order, with filters of 60 KB. On one

@@ -217,6 +217,32 @@ test "half of a batch of 100,000 keys expires" {
   for at in 100_000..200_000 by 2 { expect index.candidates(keys[at]) == ["large"] }
 }
 
+// Returns 100 keys for each day from 2026-12-01 to 2026-12-30, day by day.
+fn december() -> List<Text> {
+  List.filled_by(3000, n => "2026-12-{(1 + n / 100).zero_pad(2)}/{filters.hash_of("{n}").hex(16)}")
+}
+
+test "with the README's sizes for batches that expire, at most a day of deleted keys stays" {
+  // Unless the first day is whole, each part straddles two days.
+  keys = december()[each(0, 1, 99)..]
+  var index = Index.new(Shape.for_keys(200), part_size: 100)
+  index.put("month", keys)
+  index.expire("month", "2026-12-30")
+  expect keys.last_items(100).all(key => index.candidates(key) == ["month"])
+  expect keys[..keys.size - 100].count(key => index.candidates(key) == ["month"]) < 100
+}
+
+test "keys that were added out of order may not expire, until they're put all at once" {
+  keys = december()
+  var index = Index.new(Shape.for_keys(200), part_size: 100)
+  mixed = List.filled_by(3000, n => keys[n % 30 * 100 + n / 30])
+  index.put_summary("month", added_singly(index.shape(), mixed, 100))
+  expect index.expire("month", "2026-12-29") == 0
+
+  index.put("month", mixed)
+  expect index.expire("month", "2026-12-29") == 28
+}
+
 test "a key at or above the cutoff is still found, even if its part begins below it" {
   var index = Index.new(one_bit, each(none, 2))
   index.put("one", ["b", "d"])
