@@ -48,7 +48,8 @@ None.
 ### Settled by the owner
 - A key is any bytes, ordered byte by byte.
 - Expiring drops a part only if its greatest key is below the cutoff. One that reaches the cutoff stays
-  whole, and the batch is still a candidate for that part's deleted keys.
+  whole, and the batch is still a candidate for that part's deleted keys. Its least key can still be
+  read, even if that was deleted.
 - Batches are similar by the keys that they seem to share, and after that by how near their bounds are.
 - A put does a limited search for its group, and batches aren't regrouped later. So a large archive is
   grouped poorly if all its batches have the same least and greatest keys, and less well if a few have

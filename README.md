@@ -137,6 +137,13 @@ A plain summary is one part, so it only expires when all its keys are old.
 and new keys were added singly and mixed together, every part may stay. Give a batch's keys all at
 once, or add them in rising order. To mend a batch, `put` its remaining keys.
 
+**Expiring doesn't erase a key.** If a deleted key is the least of a part that stays, it can still be
+read in full from the index, a report and the saved bytes. That part's filter also lets anyone test a
+guess at its other deleted keys. If a key must be erased, register the batch again from the keys that
+remain, with `put` or a new summary, or `remove` it. Don't build on the old summary, since adding and
+combining keep its bounds. Then replace every saved copy of the summary, backups included, and discard
+any earlier copy of the index or a report. The package doesn't wipe the memory that it frees.
+
 A call that drops anything copies the parts that stay, and places the batch in the tree as a
 replacement would. That took 17 ms for 20,000 parts of 1.2 KB, and 1 s for 5 million tiny ones.
 

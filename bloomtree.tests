@@ -259,6 +259,19 @@ test "a part stays whole until the cutoff passes its greatest key" {
   for key in ["b", "d"] { expect index.candidates(key) == [] }
 }
 
+test "a deleted key can be read after an expiry, but not once the remaining keys are put" {
+  (deleted, kept) = ("2026-12-31/ann@example.com", "2027-01-01/bo@example.com")
+  var index = Index.new(one_bit, part_size: 2)
+  index.put("mail", [deleted, kept])
+  expect index.expire("mail", "2027") == 0
+  expect (try index.summary("mail")).to_bytes().contains(deleted)
+  expect index.report().saturated_branches[0].bounds?.low == deleted.bytes
+
+  index.put("mail", [kept])
+  expect not (try index.summary("mail")).to_bytes().contains(deleted)
+  expect index.report().saturated_branches[0].bounds?.low == kept.bytes
+}
+
 test "an expired summary keeps its own part size, and its parts' unknown counts" {
   var index = Index.new(one_bit, each(none, 1)), summary = Summary.of(one_bit, ["a", "b"], 3)
   summary.add_all(Summary.of(one_bit, ["k", "m"]))
