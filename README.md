@@ -112,9 +112,9 @@ Don't go much lower, since each part has a whole filter however few keys it hold
 branch any emptier, so the report still flags those above a large batch.
 
 If a batch's parts are in order and don't overlap, a lookup finds the key's part by a binary search,
-which took under 1 µs among 100,000 parts. That's so if the keys were given all at once or added in
-rising order, and still so once the summary has been expired, or saved and loaded. If even one part is
-out of order, a lookup reads them one by one, which took 300 µs among as many.
+which took 2 µs for a random key among 100,000 parts. That's so if the keys were given all at once or
+added in rising order, and still so once the summary has been expired, or saved and loaded. If even one
+part is out of order, a lookup reads them one by one, which took 450 µs among as many.
 
 **Keys that are added singly and out of order make overlapping parts, whose false candidates add up.**
 Fifty parts that each let through 1% have a rate of 1% if they're apart, and 50% if they all overlap.
@@ -158,9 +158,9 @@ The days needn't be equal. If the keys were given all at once or added in order,
 straddle the cutoff, so the batch keeps less than a part's worth of deleted keys.
 
 The price is a filter and two keys for each part, and one more filter for the batch. With this shape
-that's about 2.4 bytes a key, and 250 for each part if keys are short. The overall filters also fill up,
-so the report flags the branches. If the batches span the same dates, a lookup then tests nearly all of
-them. A larger n makes lookups faster, but every part's filter grows with it.
+that's about 2.4 bytes a key, and another 250 bytes a part if keys are short. The overall filters also
+fill up, so the report flags the branches. If the batches span the same dates, a lookup then tests
+nearly all of them. A larger n makes lookups faster, but every part's filter grows with it.
 
 bench/expiry.stet measured this on one core, for 5,000 batches that span the same dates. A night's
 expiry drops one day from each of them.
@@ -258,8 +258,8 @@ includes `from_bytes` on any bytes. No recursion is more than 21 levels deep.
   bits but theirs.
 - That similar batches end up together, and so how much of the tree a lookup skips.
 - That a key is tested in logarithmic time among parts that are in order, and that changing a batch
-  doesn't read through another's parts. One piece of that is proved: in the search for a similar batch,
-  the work of testing each one has a limit that doesn't depend on its parts.
+  doesn't read through another's parts. One piece of that is proved: looking for a batch to compare a
+  new one with takes a limited number of steps for each summary that it tests, whatever its parts.
 - That a summary of one part takes one filter's memory.
 - The default threshold, and how a report or a failure is printed.
 - That a summary which an earlier version saved still holds its keys, and that a damaged one, or one

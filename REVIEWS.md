@@ -1,4 +1,5 @@
 # Reviews
+The two bugs below have been fixed, and test/speed.stet times an archive like each.
 
 ## 2027-01-08, at cfcf671
 One bug, which is of speed. No wrong answer, lost key or panic was seen.
