@@ -242,6 +242,7 @@ or how often a candidate is false.
 - Each branch's filter is the union of its children's, and its bounds are the narrowest around theirs.
 - The tree is balanced. All its batches are at the same depth, each branch has at most 8 children, and
   each but the root has at least 3. So its height grows with the logarithm of the number of batches.
+- Placing a batch in the tree never tests a key against any batch's parts.
 - The report flags exactly the branches and batches whose `false_positive_rate()` is at least the
   threshold, once each. A batch with no keys is never flagged.
 - The report has the tree's height and number of branches, and each flagged branch's own depth, bounds,
@@ -258,8 +259,7 @@ includes `from_bytes` on any bytes. No recursion is more than 21 levels deep.
   bits but theirs.
 - That similar batches end up together, and so how much of the tree a lookup skips.
 - That a key is tested in logarithmic time among parts that are in order, and that changing a batch
-  doesn't read through another's parts. One piece of that is proved: looking for a batch to compare a
-  new one with takes a limited number of steps for each summary that it tests, whatever its parts.
+  takes no longer if others have many parts.
 - That a summary of one part takes one filter's memory.
 - The default threshold, and how a report or a failure is printed.
 - That a summary which an earlier version saved still holds its keys, and that a damaged one, or one

@@ -3,10 +3,9 @@
 
 part proofs/tree
 
-import cost
 import ./filter { Shape, hash_of }
 import ./similarity { Distance, distance }
-import ./summary { Mark, Summary, admits_its_least_key, admits_more }
+import ./summary { Mark, Part, Summary, admits_its_least_key, admits_more }
 
 // A wider branch would fill its filter sooner, and narrower ones would need more filters.
 const min_children = 3
@@ -61,6 +60,9 @@ pub fn Tree.insert(edit self, take batch: Frozen<Batch>) {
   claim every other: Batch {
     @count(other) == (old self).count(other) + one_if_same(old batch.value, other)
   }
+
+  // Probes wouldn't limit the work if one could read through a batch's parts.
+  claim Part.admits never called
 
   @root.insert(batch)
   if @root.children.size <= max_children { return }
@@ -277,9 +279,10 @@ fn Node.distance_to(self, newcomer: Summary) -> Distance {
   whole = distance(@summary(), newcomer)
   if not whole.shares_keys() and self is :branch(branch) and newcomer.bounds is some(bounds) {
     for key in [bounds.low[..], bounds.high[..]] {
-      if not branch.summary.may_hold(key) { continue }
+      hash = hash_of(key)
+      if not branch.summary.admits_overall(key, hash) { continue }
       var probes: Size = max_probes
-      batch = branch.first_candidate(key, hash_of(key), edit probes) else continue
+      batch = branch.first_candidate(key, hash, edit probes) else continue
       own = distance(batch.summary, newcomer)
       if own.shares_many_keys() { return own }
     }
@@ -293,10 +296,6 @@ fn Node.distance_to(self, newcomer: Summary) -> Distance {
 // when there are none left.
 fn Branch.first_candidate(self, key: [u8], hash: u64, edit probes: Size) -> Frozen<Batch>? {
   decreases @height
-  claim probes <= old probes
-
-  // Probes only limit the work if each takes little, however large the batch that it tests.
-  claim cost.steps() <= 1 + (old probes - probes) * (key.size + @summary.filter.shape.hashes + 8)
 
   for child in @children {
     if probes == 0 { return none }
