@@ -46,7 +46,7 @@ test "a full filter lets through the share of other keys that it was sized for" 
   expect 0.9 * rate < filter.false_positive_rate() < 1.1 * rate
 }
 
-test "so does one for just 100 keys, on average" {
+test "a full filter for just 100 keys has the rate that it was sized for, on average" {
   rate = each(0.5, 0.01, 0.000_001)
   shape = Shape.for_keys(100, rate)
   rates = List.filled_by(400, trial => {
@@ -56,7 +56,7 @@ test "so does one for just 100 keys, on average" {
   expect 0.95 * rate < rates.sum() / F64(rates.size) < 1.05 * rate
 }
 
-test "so does a large one with many hashes, for keys that have a long prefix in common" {
+test "a large filter with many hashes has the rate that it was sized for, despite a long prefix" {
   prefix = "archive/".repeat(20)
   added = List.filled_by(150_000, n => hash_of("{prefix}key {n}"))
   filter = filter_of(Shape.for_keys(added.size, 0.001), added)

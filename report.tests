@@ -1,5 +1,5 @@
 import ./filter { Shape, hash_of }
-import ./helpers { added_singly, check_report }
+import ./helpers { added_singly, check_report, one_bit }
 import ./summary { Summary }
 import ./tree { Batch }
 
@@ -46,18 +46,18 @@ test "a flagged branch says how full it is, and how much it lets through" {
 }
 
 test "a branch with a fourth batch is shown with dots" {
-  root = report_on(tree_of(Shape { bits: 1, hashes: 1 }, [1, 1, 1, 1]), 0.5).saturated_branches[0]
+  root = report_on(tree_of(one_bit, [1, 1, 1, 1]), 0.5).saturated_branches[0]
   expect "{root}" == "4 batches (b0, b1, b2, ...): 100.0% full, lets through 100.0%"
 }
 
 test "saturated batches are sorted by name, and not by their place in the tree" {
-  report = report_on(tree_of(Shape { bits: 1, hashes: 1 }, List.filled(12, 1)), 0.5)
+  report = report_on(tree_of(one_bit, List.filled(12, 1)), 0.5)
   expect report.saturated_batches.join(" ") == "b0 b1 b10 b11 b2 b3 b4 b5 b6 b7 b8 b9"
 }
 
 type Threshold = Int where 1 <= it <= 16
 
-test "it flags just the branches that are at or over the threshold" (
+test "a report flags just the branches that are at or over the threshold" (
   sizes: [u8],
   sixteenths: Threshold,
 ) {
@@ -65,7 +65,7 @@ test "it flags just the branches that are at or over the threshold" (
   check_report(tree, sixteenths)
 }
 
-test "it flags just the batches whose overlapping parts add up to the threshold" (
+test "a report flags just the batches whose overlapping parts add up to the threshold" (
   contents: [[u8]],
   sixteenths: Threshold,
 ) {

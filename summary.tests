@@ -17,7 +17,7 @@ test "a summary of no keys rules every key out" (key: [u8]) {
 }
 
 test "the bounds rule keys out even if the filter is full" {
-  summary = Summary.of(Shape { bits: 1, hashes: 1 }, ["heron", "crane", "gull"])
+  summary = Summary.of(one_bit, ["heron", "crane", "gull"])
   expect summary.may_hold(each("crane", "cranes", "egret", "heron"))
   expect not summary.may_hold(each("", "cran", "herons", "tern"))
 }
@@ -52,7 +52,7 @@ test "a summary that the first version saved still holds its keys" {
   expect Summary.from_bytes(shape, saved).may_hold(each("crane", "gull", "heron"))
 }
 
-// The same goes for this one, whose bytes are too many to write out.
+// Users' saved summaries depend on this too. Its bytes are too many to write out.
 test "a large summary with long keys and many hashes is saved as the first version saved it" {
   keys = List.filled_by(300, n => "{"/".repeat(n * n)}{n}")
   saved = Summary.of(Shape { bits: 50_000_017, hashes: 40 }, keys).to_bytes()
@@ -105,7 +105,7 @@ test "a summary that would break the index is refused, even with a good checksum
   expect Summary.from_bytes(shape, with_checksum(bytes.encode(forged))) fails :damaged
 }
 
-test "so is one with a part that would" {
+test "a summary with a part that would break the index is refused, even with a good checksum" {
   full = List.filled(4, u64.max_value())
   good = SavedPart { bounds: Bounds { low: [1], high: [2] }, words: full, count: 2 }
   bad = each(

@@ -76,22 +76,7 @@ test "parts that the first version with them saved still load" {
   expect loaded.part_size == 2 and loaded.may_hold(each("auk", "crane", "gull", "heron"))
 }
 
-test "a part expires only once its greatest key is below the cutoff" {
-  summary = Summary.of(one_bit, ["b", "d", "m", "p"], 2)
-  for (cutoff, dropped, left) in [
-    ("b", 0, "b-d (2), m-p (2)"),
-    ("c", 0, "b-d (2), m-p (2)"),
-    ("d", 0, "b-d (2), m-p (2)"),
-    ("d\0", 1, "m-p (2)"),
-    ("p", 1, "m-p (2)"),
-    ("q", 2, ""),
-  ] {
-    expect summary.count_expired(cutoff) == dropped
-    expect parts_of(summary.without_expired(cutoff)) == left
-  }
-}
-
-// The model follows the ticket's words, and keeps each part's keys.
+// The model follows README.md's table of a summary's calls, and keeps each part's keys.
 type Model { shape: Shape, part_size: Count?, parts: List<ModelPart> = [] }
 type ModelPart { keys: List<List<u8>>, count: Int? }
 

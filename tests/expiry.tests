@@ -108,20 +108,28 @@ test "keys that were added out of order may not expire, until they're put all at
   expect index.expire("month", "2026-12-29") == 28
 }
 
-test "a key at or above the cutoff is still found, even if its part begins below it" {
-  var index = Index.new(one_bit, each(none, 2))
-  index.put("one", ["b", "d"])
-  expect index.expire("one", each("c", "d")) == 0 and index.candidates("d") == ["one"]
-}
+test "a part stays whole, and its keys are found, until the cutoff passes its greatest key" {
+  (part_size, keys, cutoff, dropped, left, found) = each(
+    (some(2), "b d m p", "b", 0, "b-d (2), m-p (2)", "b d m p"),
+    (some(2), "b d m p", "c", 0, "b-d (2), m-p (2)", "b d m p"),
+    (some(2), "b d m p", "d", 0, "b-d (2), m-p (2)", "b d m p"),
+    (some(2), "b d m p", "d\0", 1, "m-p (2)", "m p"),
+    (some(2), "b d m p", "e", 1, "m-p (2)", "m p"),
+    (some(2), "b d m p", "p", 1, "m-p (2)", "m p"),
+    (some(2), "b d m p", "q", 2, "", ""),
+    (some(2), "b d", "c", 0, "b-d (2)", "b d"),
+    (some(2), "b d", "d", 0, "b-d (2)", "b d"),
+    (none, "b d", "c", 0, "b-d (unknown)", "b d"),
+    (none, "b d", "d", 0, "b-d (unknown)", "b d"),
+  )
 
-test "a part stays whole until the cutoff passes its greatest key" {
-  var index = Index.new(one_bit, part_size: 2)
-  index.put("one", ["b", "d", "m", "p"])
-  expect index.expire("one", "c") == 0 and index.expire("one", "d") == 0
-  for key in ["b", "d"] { expect index.candidates(key) == ["one"] }
-
-  expect index.expire("one", "e") == 1 and index.candidates("m") == ["one"]
-  for key in ["b", "d"] { expect index.candidates(key) == [] }
+  var index = Index.new(one_bit, part_size)
+  index.put("one", keys.words().map(key => "{key}"))
+  expect parts_of((try index.summary("one")).without_expired(cutoff)) == left
+  expect index.expire("one", cutoff) == dropped and parts_of(try index.summary("one")) == left
+  for key in keys.words() {
+    expect index.candidates(key) == if found.contains(key) { ["one"] } else { [] }
+  }
 }
 
 test "a deleted key can be read after an expiry, but not once the remaining keys are put" {

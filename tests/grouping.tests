@@ -4,12 +4,12 @@
 import random
 import ../bloomtree { Index, Shape, tree_of }
 import ../filter { hash_of }
-import ../helpers { lowest_groups }
-import ./model { Few }
+import ../helpers { lowest_groups, one_bit }
+import ./steps { Few }
 
 test "batches with neighboring keys are grouped, in whatever order they come" {
   step = each(1, 999, 377)
-  var index = Index.new(Shape { bits: 1, hashes: 1 })  // This filter is no help.
+  var index = Index.new(one_bit)
   for n in 0..1000 {
     day = (n * step % 1000).zero_pad(3)
     index.put(day, ["{day}/00:00", "{day}/23:59"])

@@ -3,6 +3,7 @@
 import random
 import ../bloomtree { Index, Shape, Summary, tree_of }
 import ../helpers { check_report, check_tree, lowest_groups }
+import ./steps { Few, Step, reload }
 
 // The model keeps every batch's keys.
 type Model = Map<Text, List<Text>>
@@ -36,10 +37,7 @@ fn expire_both(edit index: Index, edit model: Model, name: Str, cutoff: Text) {
   keys = kept.flat_map(run => copy run)
 }
 
-pub type Few = Int where 0 <= it < 24
-pub type Step = put(Few, List<Few>) | reload(Few) | remove(Few) | expire(Few, Few)
-
-test "it agrees with a map of every batch's keys" (steps: [Step], bits: Few) {
+test "an index agrees with a map of every batch's keys" (steps: [Step], bits: Few) {
   var index = Index.new(Shape { bits: 1 + 4 * bits, hashes: 2 }, each(none, 2)), model = Model()
   for step in steps {
     match step {
@@ -47,9 +45,7 @@ test "it agrees with a map of every batch's keys" (steps: [Step], bits: Few) {
         model["{name}"] = keys.map(key => "{key}")
         index.put("{name}", model["{name}"])
       }
-      :reload(name) => if index.summary("{name}") is some(own) {
-        index.put_summary("{name}", Summary.from_bytes(index.shape(), own.to_bytes()))
-      }
+      :reload(name) => reload(edit index, "{name}")
       :remove(name) => expect index.remove("{name}") == (model.swap_remove("{name}") is not none)
       :expire(name, cutoff) => expire_both(edit index, edit model, "{name}", "{cutoff}")
     }
@@ -61,7 +57,7 @@ test "it agrees with a map of every batch's keys" (steps: [Step], bits: Few) {
 }
 
 // Generated steps seldom build more than two levels.
-test "it still agrees as a deep tree grows, churns and shrinks" {
+test "an index agrees with the map as a deep tree grows, churns and shrinks" {
   var rng = random.new(each(1, 2, 3))
   var index = Index.new(Shape { bits: 200, hashes: 2 }, each(none, 2)), model = Model(), tallest = 0
   for percent_removed in [5, 50, 95] {
@@ -85,7 +81,7 @@ test "it still agrees as a deep tree grows, churns and shrinks" {
   expect tallest >= 4 and tree_of(index).root.height <= 3
 }
 
-test "it still agrees as a deep tree expires to nothing, and a repeat changes nothing" {
+test "an index agrees with the map as a deep tree expires to nothing, and a repeat changes nothing" {
   var rng = random.new(each(1, 2))
   var index = Index.new(Shape { bits: 200, hashes: 2 }, each(none, 2)), model = Model()
   for name in 0..300 {

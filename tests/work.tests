@@ -2,7 +2,7 @@
 
 import ../bloomtree { Index, Shape, Summary }
 import ../helpers { added_singly, within_work }
-import ./model { Few, Step }
+import ./steps { Few, Step, reload }
 
 // How the 10,000 parts of a large batch lie. Its keys are between those of the small batches.
 type Layout = rising | falling | one_stray | nested
@@ -23,7 +23,7 @@ fn small_key(n: Few) -> Text { (800 * n).zero_pad(5) }
 fn after_step(take index: Index, step: Step) -> Index {
   match step {
     :put(name, keys) => index.put("{name}", keys.first_items(6).map(n => small_key(n)))
-    :reload(name) => if index.summary("{name}") is some(own) { index.put_summary("{name}", own) }
+    :reload(name) => reload(edit index, "{name}")
     :remove(name) => index.remove("{name}")
     :expire(name, cutoff) => index.expire("{name}", small_key(cutoff))
   }
