@@ -18,6 +18,17 @@ test "a rate has to be between 0 and 1" {
   expect Shape.for_keys(10, each(0.0, 1.0, -0.5, 2.0, 0.0 / 0.0)) fails :rate_out_of_range
 }
 
+// Returns how the failure to find this shape is printed.
+fn refusal_of(keys: Count, rate: F64) -> Text {
+  _ = Shape.for_keys(keys, rate) catch e { return "{e}" }
+  "there's a shape"
+}
+
+test "a shape that can't be made says why" {
+  expect refusal_of(10, 0.0) == "a false positive rate has to be more than 0 and less than 1"
+  expect refusal_of(1 << 56, 0.01) == "a filter for that many keys would need more than 2^56 bits"
+}
+
 test "a filter holds all that was added" (bits: SmallCount, hashes: SmallCount, added: [u64]) {
   filter = filter_of(Shape { bits, hashes }, added)
   expect added.all(hash => filter.may_hold(hash))

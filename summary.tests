@@ -1,6 +1,6 @@
 import codec
 import tasks
-import ./helpers { added_singly, one_bit }
+import ./helpers { added_singly, one_bit, parts_of }
 
 const shape = Shape { bits: 256, hashes: 3 }
 const wide = Shape { bits: 1 << 17, hashes: 3 }
@@ -57,6 +57,46 @@ test "a large summary with long keys and many hashes is saved as the first versi
   keys = List.filled_by(300, n => "{"/".repeat(n * n)}{n}")
   saved = Summary.of(Shape { bits: 50_000_017, hashes: 40 }, keys).to_bytes()
   expect xxh.xxh64(saved).hex(16) == "5a0343376a1a9d4f"
+}
+
+test "a summary of no keys or one, plain or not, is saved as the bytes that it always was" {
+  small = Shape { bits: 64, hashes: 2 }
+  (summary, hex) = each(
+    (Summary.new(small), "83e5445e973df6821b8d8cfd184002e040680103da70aec841"),
+    (Summary.new(small, 2), "83e5440f8318fc821b8d8cfd184002026011d5be66bf8cef30"),
+    (
+      Summary.of(small, ["crane"]),
+      "83e5445e973df6821b8d8cfd18400282d0252084456372616e65456372616e65eb010000010000000004"
+        + "63adaddbb625282b",
+    ),
+    (
+      Summary.of(small, ["crane"], 2),
+      "83e5440f8318fc821b8d8cfd18400202a1035e9745e43df682d0252084456372616e65456372616e6501"
+        + "eb010000010000000004a9d8314d272d4907",
+    ),
+  )
+
+  expect codec.hex(summary.to_bytes()) == hex
+  loaded = Summary.from_bytes(small, try codec.from_hex(hex))
+  expect loaded.part_size == summary.part_size and parts_of(loaded) == parts_of(summary)
+}
+
+// Returns how the failure to load these bytes is printed.
+fn refusal_of(expected: Shape, saved: [u8]) -> Text {
+  _ = Summary.from_bytes(expected, saved) catch e { return "{e}" }
+  "they loaded"
+}
+
+test "a summary with the other form's checksum is damaged, and damage outranks a wrong shape" {
+  (small, other) = (Shape { bits: 64, hashes: 2 }, Shape { bits: 64, hashes: 3 })
+  damaged = "these bytes aren't a summary, or have been damaged"
+  var saved = Summary.of(small, ["crane"], each(none, 2)).to_bytes(), inverted = copy saved
+  for at in saved.size - 8..saved.size { inverted[at] ^= 0xff }
+  expect refusal_of(small, inverted) == damaged
+  expect refusal_of(other, saved) == "the summary was saved with 64 bits and 2 hashes"
+
+  saved[saved.size - 1] ^= 1
+  expect refusal_of(other, saved) == damaged
 }
 
 test "a flipped bit or a short read is refused" {

@@ -29,6 +29,18 @@ test "parts join if their counts fit, and never if either is unknown" {
   expect not summary.may_hold("y")
 }
 
+test "a lone part whose count is unknown stays so when it's loaded, and no key joins it" {
+  var combined = Summary.new(one_bit, 3)
+  combined.add_all(Summary.of(one_bit, ["b", "d"]))
+
+  var summary = each(copy combined, Summary.from_bytes(one_bit, combined.to_bytes()))
+  expect parts_of(summary) == "b-d (unknown)"
+  summary.add("c")
+  expect summary.to_bytes() == combined.to_bytes()
+  summary.add("e")
+  expect parts_of(summary) == "b-d (unknown), e-e (1)"
+}
+
 test "a plain summary stays plain, whatever is combined into it" {
   var summary = Summary.of(one_bit, ["k"])
   summary.add_all(Summary.of(one_bit, ["a", "b", "c", "d"], 3))

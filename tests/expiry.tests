@@ -154,3 +154,43 @@ test "an expired summary keeps its own part size, and its parts' unknown counts"
   left = try index.summary("mixed")
   expect parts_of(left) == "k-m (unknown)" and left.part_size == 3
 }
+
+test "a part that's left alone by an expiry keeps its count, and takes in more keys" {
+  var index = Index.new(one_bit), summary = Summary.of(one_bit, ["x"], 3)
+  summary.add_all(Summary.of(one_bit, ["a"]))
+  expect parts_of(summary) == "x-x (1), a-a (unknown)"
+  index.put_summary("one", summary)
+  expect index.expire("one", "b") == 1
+
+  var left = copy (try index.summary("one"))
+  left.add("z")
+  expect parts_of(left) == "x-z (2)"
+  expect left.to_bytes() == Summary.of(one_bit, ["x", "z"], 3).to_bytes()
+}
+
+test "an expired key that's added again is found once it's registered, and can expire again" {
+  var index = Index.new(one_bit, part_size: 2)
+  index.put("one", ["b", "d", "m", "p"])
+  expect index.expire("one", "e") == 1
+
+  var summary = copy (try index.summary("one"))
+  summary.add("b")
+  expect parts_of(summary) == "m-p (2), b-b (1)" and index.candidates("b") == []
+
+  index.put_summary("one", summary)
+  for key in ["b", "n"] { expect index.candidates(key) == ["one"] }
+  for key in ["c", "d"] { expect index.candidates(key) == [] }
+  expect index.expire("one", "e") == 1 and index.candidates("b") == []
+}
+
+test "parts that only touch expire one at a time, and the batch's rate falls" {
+  var index = Index.new(one_bit)
+  summary = added_singly(one_bit, ["a", "b", "c", "b"], 2)
+  expect parts_of(summary) == "a-b (2), b-c (2)" and summary.false_positive_rate() == 2.0
+
+  index.put_summary("one", summary)
+  expect index.expire("one", "b") == 0 and index.expire("one", "c") == 1
+  expect (try index.summary("one")).false_positive_rate() == 1.0
+  for key in ["b", "c"] { expect index.candidates(key) == ["one"] }
+  expect index.candidates("a") == []
+}

@@ -59,3 +59,16 @@ test "a key is found in a part that has another within it" {
   expect parts_of(summary) == "a-z (2), c-d (2)"
   expect_candidate(summary, ["b", "c", "m", "z"], [])
 }
+
+test "a batch that was combined with copies of itself is named once, and each copy expires" {
+  var summary = Summary.of(one_bit, ["b", "d"], 4)
+  summary.add_all(copy summary)
+  expect parts_of(summary) == "b-d (4)"
+
+  summary.add_all(copy summary)
+  expect parts_of(summary) == "b-d (4), b-d (4)" and summary.false_positive_rate() == 2.0
+
+  var index = Index.new(one_bit)
+  index.put_summary("one", summary)
+  expect index.candidates("c") == ["one"] and index.expire("one", "e") == 2
+}
