@@ -3,6 +3,7 @@
 import bloomtree { Count, Index, Shape, Summary }
 import random
 import splitmix
+import ./timing { time }
 
 const batch_count = 5000
 const lookup_count = 500
@@ -14,12 +15,6 @@ BadArguments is Shown {
 }
 
 fn date(day: Int) -> Text { "2026-{day.zero_pad(3)}" }
-
-fn time(work: fn()) -> Duration {
-  start = Clock.monotonic()
-  work()
-  Clock.monotonic() - start
-}
 
 fn main() {
   numbers = Env.args().filter_map(argument => Count.of(try argument.to_int()))

@@ -3,6 +3,7 @@
 import bloomtree { Index, Shape, Summary }
 import random
 import splitmix
+import ./timing { time }
 
 const batch_count = 5000
 const keys_per_batch = 2000
@@ -67,12 +68,6 @@ fn time_scans(index: Index, keys: [Text], edit scanned: List<List<Text>>) -> Dur
       scanned.push(matches)
     }
   )
-}
-
-fn time(work: fn()) -> Duration {
-  start = Clock.monotonic()
-  work()
-  Clock.monotonic() - start
 }
 
 fn main() {

@@ -1,5 +1,6 @@
 // Takes many batches, and a batch of many parts, through every call, in a built program.
 import bloomtree { Index, Shape, Summary }
+import ./checks { ensure }
 
 const batch_count = 20_000
 
@@ -7,10 +8,6 @@ const batch_count = 20_000
 fn keys_of(batch: Int) -> List<Text> { List.filled_by(20, nth => key_of(10 * batch + nth)) }
 
 fn key_of(n: Int) -> Text { "order-{n.zero_pad(7)}" }
-
-fn ensure(holds: Bool, rule: Str) {
-  if not holds { panic("it isn't true that {rule}") }
-}
 
 fn check_many_batches() {
   var index = Index.new(Shape.for_keys(500))

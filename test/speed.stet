@@ -1,15 +1,7 @@
 // Times archives whose batches have many parts, in a built program.
 import bloomtree { Index, Shape, Summary }
-
-fn ensure(holds: Bool, rule: Str) {
-  if not holds { panic("it isn't true that {rule}") }
-}
-
-fn time(work: fn()) -> Duration {
-  start = Clock.monotonic()
-  work()
-  Clock.monotonic() - start
-}
+import ../bench/timing { time }
+import ./checks { ensure }
 
 fn check_nightly_expiry() {
   var index = Index.new(Shape.for_keys(10), part_size: 5)
