@@ -101,8 +101,8 @@ internal fn Filter.is_empty(self) -> Bool {
   @ones.first_from(0) is none
 }
 
-// Returns false only if no key with this hash was added.
-internal fn Filter.may_hold(self, hash: u64) -> Bool {
+// Whether all the bits that this hash sets are set. If not, no key with this hash was added.
+internal fn Filter.has_bits_for(self, hash: u64) -> Bool {
   claim result == every nth in 0..@shape.hashes { @has_bit(@shape.position(hash, nth)) }
 
   for nth in 0..@shape.hashes {
@@ -113,7 +113,7 @@ internal fn Filter.may_hold(self, hash: u64) -> Bool {
 }
 
 internal fn Filter.add(edit self, hash: u64) {
-  claim @shape == old @shape and @may_hold(hash)
+  claim @shape == old @shape and @has_bits_for(hash)
   claim every bit: Int {
     @has_bit(bit) == ((old self).has_bit(bit) or @shape.sets(hash, bit))
   }

@@ -31,7 +31,7 @@ test "a shape that can't be made says why" {
 
 test "a filter holds all that was added" (bits: SmallCount, hashes: SmallCount, added: [u64]) {
   filter = filter_of(Shape { bits, hashes }, added)
-  expect added.all(hash => filter.may_hold(hash))
+  expect added.all(hash => filter.has_bits_for(hash))
   expect filter.bits_set() <= min(bits, hashes * added.size)
 }
 
@@ -44,7 +44,7 @@ test "a union is the filter of both sets of keys" (bits: SmallCount, a: [u64], b
 
 test "an empty filter rules everything out" (hash: u64) {
   filter = Filter.new(Shape { bits: 64, hashes: 2 })
-  expect not filter.may_hold(hash) and filter.false_positive_rate() == 0.0
+  expect not filter.has_bits_for(hash) and filter.false_positive_rate() == 0.0
 }
 
 test "a full filter lets through the share of other keys that it was sized for" {
@@ -52,7 +52,7 @@ test "a full filter lets through the share of other keys that it was sized for" 
   added = List.filled_by(5000, n => hash_of("key {n}"))
   filter = filter_of(Shape.for_keys(added.size, rate), added)
   others = List.filled_by(50_000, n => hash_of("other {n}"))
-  measured = F64(others.count(hash => filter.may_hold(hash))) / F64(others.size)
+  measured = F64(others.count(hash => filter.has_bits_for(hash))) / F64(others.size)
   expect 0.85 * rate < measured < 1.15 * rate
   expect 0.9 * rate < filter.false_positive_rate() < 1.1 * rate
 }
@@ -72,7 +72,7 @@ test "a large filter with many hashes has the rate that it was sized for, despit
   added = List.filled_by(150_000, n => hash_of("{prefix}key {n}"))
   filter = filter_of(Shape.for_keys(added.size, 0.001), added)
   others = List.filled_by(400_000, n => hash_of("{prefix}other {n}"))
-  expect 340 < others.count(hash => filter.may_hold(hash)) < 460
+  expect 340 < others.count(hash => filter.has_bits_for(hash)) < 460
   expect filter.bits_set() == filter.ones.list().size
   expect 0.00098 < filter.false_positive_rate() < 0.00102
 }

@@ -3,7 +3,9 @@
 
 import ./bloomtree { Count, Index, Shape, Summary }
 import ./filter { hash_of }
-import ./summary { Mark, admits_as_its_parts_do, admits_more, none_grew_past, reads_back }
+import ./summary {
+  Mark, answers_as_its_parts_do, more_marks_lose_no_key, none_grew_past, reads_back,
+}
 import ./tree { Branch, Tree }
 
 pub type Change =
@@ -72,7 +74,7 @@ pub proof fn saving_changes_no_answer(summary: Summary, key: [u8]) {
 pub proof fn parts_decide(summary: Summary, key: List<u8>) {
   claim summary.may_hold(key) == any part in summary.parts() { part.may_hold(key) }
 
-  admits_as_its_parts_do(summary)
+  answers_as_its_parts_do(summary)
 }
 
 // Its own bounds and filter are the union of those parts'.
@@ -99,30 +101,30 @@ pub fn parts_add_no_candidate(
 
   claim succeeds and result
 
-  var divided = Summary.of_byte_keys(shape, keys, part_size)
+  var in_parts = Summary.of_byte_keys(shape, keys, part_size)
   var plain = Summary.of_byte_keys(shape, keys)
   for step in steps {
     // The plain one's bounds and bits cover the other's, and parts can only rule more keys out.
     invariant every mark: Mark {
-      if divided.has(mark) { plain.has(mark) }
+      if in_parts.has(mark) { plain.has(mark) }
     }
 
     match step {
       :add(added) => {
-        divided.add(added)
+        in_parts.add(added)
         plain.add(added)
       }
       :combine(other) => {
-        divided.add_all(other)
+        in_parts.add_all(other)
         plain.add_all(other)
       }
-      :reload => reload(edit divided)
-      :expire(cutoff) => expire_both(edit divided, edit plain, cutoff)
+      :reload => reload(edit in_parts)
+      :expire(cutoff) => expire_both(edit in_parts, edit plain, cutoff)
     }
   }
 
-  proof admits_more(plain, divided, key, hash_of(key))
-  plain.may_hold(key) or not divided.may_hold(key)
+  proof more_marks_lose_no_key(plain, in_parts, key, hash_of(key))
+  plain.may_hold(key) or not in_parts.may_hold(key)
 }
 
 fn reload(edit summary: Summary) {
@@ -135,23 +137,23 @@ fn reload(edit summary: Summary) {
 }
 
 // A plain summary only expires if all its keys are old, and then so are all of the other's parts.
-fn expire_both(edit divided: Summary, edit plain: Summary, cutoff: List<u8>) {
+fn expire_both(edit in_parts: Summary, edit plain: Summary, cutoff: List<u8>) {
   proved require plain.part_size is none
   proved require every mark: Mark {
-    if divided.has(mark) { plain.has(mark) }
+    if in_parts.has(mark) { plain.has(mark) }
   }
 
-  claim divided.filter.shape == (old divided).filter.shape
+  claim in_parts.filter.shape == (old in_parts).filter.shape
   claim plain.filter.shape == (old plain).filter.shape and plain.part_size is none
   claim every mark: Mark {
-    if divided.has(mark) { plain.has(mark) }
+    if in_parts.has(mark) { plain.has(mark) }
   }
 
-  proof is_the_union_of_its_parts(divided)
-  prove if divided.has(:reaches(cutoff)) { plain.has(:reaches(cutoff)) }
-  divided = divided.without_expired(cutoff)
+  proof is_the_union_of_its_parts(in_parts)
+  prove if in_parts.has(:reaches(cutoff)) { plain.has(:reaches(cutoff)) }
+  in_parts = in_parts.without_expired(cutoff)
   plain = plain.without_expired(cutoff)
-  proof is_the_union_of_its_parts(divided)
+  proof is_the_union_of_its_parts(in_parts)
 }
 
 // Adding a key takes no part past the part size. `Summary.add_all` claims the same for itself.

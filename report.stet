@@ -1,4 +1,4 @@
-// Finds the parts of a tree whose filters are too full to rule much out.
+// Finds the branches and batches whose filters are too full to rule much out.
 
 part proofs/report
 

@@ -82,6 +82,6 @@ test "the rate that's reported is the one that strangers meet" {
   tree = tree_of(Shape.for_keys(100), List.filled(30, 10))
   root = report_on(tree, 0.1).saturated_branches[0]
   strangers = List.filled_by(10_000, n => hash_of("stranger {n}"))
-  measured = F64(strangers.count(hash => tree.root.summary.filter.may_hold(hash))) / 10_000.0
+  measured = F64(strangers.count(hash => tree.root.summary.filter.has_bits_for(hash))) / 10_000.0
   expect (measured - root.false_positive_rate).abs() < 0.02 and root.fill > root.false_positive_rate
 }

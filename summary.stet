@@ -21,7 +21,7 @@ pub type Summary {
 }
   // A lookup of its least key finds it, which is how the tree finds a batch to remove.
   claim if @bounds is some(known) {
-    known.low <= known.high and @filter.may_hold(hash_of(known.low))
+    known.low <= known.high and @filter.has_bits_for(hash_of(known.low))
   } else {
     @lone_count is none and @several.is_empty() and every bit: Int { not @filter.has_bit(bit) }
   }
@@ -150,7 +150,7 @@ pub fn Summary.add_all(edit self, other: Summary) {
   }
 
   if @part_size is some(part_size) {
-    proof admits_as_its_parts_do(other)
+    proof answers_as_its_parts_do(other)
     for done, part in other.parts() {
       invariant @filter.shape == old @filter.shape and @part_size == old @part_size
       invariant every mark: Mark {
@@ -158,7 +158,7 @@ pub fn Summary.add_all(edit self, other: Summary) {
       }
 
       invariant every key: List<u8> {
-        if (old self).may_hold(key) or any_may_hold(other.all_parts()[..done], key) {
+        if (old self).may_hold(key) or any_part_may_hold(other.all_parts()[..done], key) {
           @may_hold(key)
         }
       }
@@ -174,16 +174,16 @@ pub fn Summary.add_all(edit self, other: Summary) {
 }
 
 // Returns false only if the key was never added.
-pub fn Summary.may_hold(self, key: [u8]) -> Bool { @admits(key, hash_of(key)) }
+pub fn Summary.may_hold(self, key: [u8]) -> Bool { @may_hold_hashed(key, hash_of(key)) }
 
 // Does the same for a caller that has already hashed the key.
-internal fn Summary.admits(self, key: [u8], hash: u64) -> Bool {
-  @admits_overall(key, hash) and (@several.is_empty() or @any_part_admits(key, hash))
+internal fn Summary.may_hold_hashed(self, key: [u8], hash: u64) -> Bool {
+  @may_hold_overall(key, hash) and (@several.is_empty() or @any_part_may_hold_hashed(key, hash))
 }
 
 // Tests just the summary's own bounds and filter, which may let through more than its parts do.
-internal fn Summary.admits_overall(self, key: [u8], hash: u64) -> Bool {
-  @bounds is some(bounds) and bounds.low <= key <= bounds.high and @filter.may_hold(hash)
+internal fn Summary.may_hold_overall(self, key: [u8], hash: u64) -> Bool {
+  @bounds is some(bounds) and bounds.low <= key <= bounds.high and @filter.has_bits_for(hash)
 }
 
 fn widen(edit bounds: Bounds?, low: [u8], high: [u8]) {
@@ -198,14 +198,17 @@ fn widen(edit bounds: Bounds?, low: [u8], high: [u8]) {
   if edit bounds is some(known) { known.widen(low, high) } else { bounds = Bounds { low, high } }
 }
 
+// Whether every key within these bounds is less than this one.
+fn Bounds.are_below(self, key: [u8]) -> Bool { @high < key }
+
 fn Bounds.widen(edit self, low: [u8], high: [u8]) {
   if low < @low { @low = low }
   if high > @high { @high = high }
 }
 
 // A mark is one thing that a summary can say: that a bit is set, that it has a key no greater than
-// this one, or that it has a key no less. A union has just the marks of its parts, so one claim
-// about marks pins down both its filter and its bounds.
+// this one, or that it has a key no less. A union has just the marks of what was combined in it, so
+// one claim about marks pins down both its filter and its bounds.
 internal type Mark = bit(Int) | starts_by(List<u8>) | reaches(List<u8>)
 
 internal spec fn Summary.has(self, mark: Mark) -> Bool { has_mark(@bounds, @filter, mark) }
@@ -234,19 +237,19 @@ spec fn starts_by(bounds: Bounds?, key: [u8]) -> Bool { bounds is some(known) an
 spec fn reaches(bounds: Bounds?, key: [u8]) -> Bool { bounds is some(known) and key <= known.high }
 
 // A plain summary that has all of another's marks lets through every key that the other does.
-internal proof fn admits_more(whole: Summary, part: Summary, key: List<u8>, hash: u64) {
+internal proof fn more_marks_lose_no_key(plain: Summary, other: Summary, key: List<u8>, hash: u64) {
   require key.size <= Size.max_items()
-  require whole.part_size is none and whole.filter.shape == part.filter.shape
+  require plain.part_size is none and plain.filter.shape == other.filter.shape
   require every mark: Mark {
-    if part.has(mark) { whole.has(mark) }
+    if other.has(mark) { plain.has(mark) }
   }
 
-  claim if part.admits(key, hash) { whole.admits(key, hash) }
+  claim if other.may_hold_hashed(key, hash) { plain.may_hold_hashed(key, hash) }
 
   prove every bit: Int {
-    if part.has(:bit(bit)) { whole.has(:bit(bit)) }
+    if other.has(:bit(bit)) { plain.has(:bit(bit)) }
   }
 
-  prove if part.has(:starts_by(key)) { whole.has(:starts_by(key)) }
-  prove if part.has(:reaches(key)) { whole.has(:reaches(key)) }
+  prove if other.has(:starts_by(key)) { plain.has(:starts_by(key)) }
+  prove if other.has(:reaches(key)) { plain.has(:reaches(key)) }
 }

@@ -69,7 +69,7 @@ fn load_plain(shape: Shape, take saved: SavedSummary) -> Summary fails LoadError
   if saved.shape != shape { fail :wrong_shape(saved.shape) }
   filter = Filter.of_words(shape, saved.words) else fail :damaged
   if saved.bounds is some(bounds) {
-    if not admits_least_key(bounds, filter) { fail :damaged }
+    if not is_valid_part(bounds, filter) { fail :damaged }
   } else if not filter.is_empty() {
     fail :damaged  // These bits would be in no part.
   }
@@ -107,13 +107,14 @@ fn load_part(shape: Shape, saved: SavedPart) -> Part? {
   }
 
   filter = try Filter.of_words(shape, saved.words)
-  if not admits_least_key(saved.bounds, filter) { return none }
+  if not is_valid_part(saved.bounds, filter) { return none }
   Part { bounds: saved.bounds, filter, count: saved.count }
 }
 
-// Every part has to, since a batch that's removed is found by that key.
-fn admits_least_key(bounds: Bounds, filter: Filter) -> Bool {
-  bounds.low <= bounds.high and filter.may_hold(hash_of(bounds.low))
+// Whether a part with these bounds and this filter would let its own least key through. Every part
+// has to, since the tree finds a batch to remove by looking up its least key.
+fn is_valid_part(bounds: Bounds, filter: Filter) -> Bool {
+  bounds.low <= bounds.high and filter.has_bits_for(hash_of(bounds.low))
 }
 
 // What `to_bytes` wrote is never refused, and has the same part size and parts when it's read back.
@@ -126,7 +127,7 @@ internal proof fn reads_back(summary: Summary) {
   claim every key: List<u8> { loaded.may_hold(key) == summary.may_hold(key) }
 
   if summary.part_size is some(part_size) {
-    divided_reads_back(summary, summary.saved_parts(part_size))
+    parts_read_back(summary, summary.saved_parts(part_size))
   } else {
     plain_reads_back(summary)
   }

@@ -10,7 +10,7 @@ pub type Part {
   pub readonly filter: Filter,
   pub readonly count: Count?,  // This is unknown if the part is from a plain summary.
 }
-  claim @bounds.low <= @bounds.high and @filter.may_hold(hash_of(@bounds.low))
+  claim @bounds.low <= @bounds.high and @filter.has_bits_for(hash_of(@bounds.low))
 
 // Returns copies of the parts, in the order that they were begun. A summary of no keys has none,
 // and any other that's plain has one.
@@ -54,20 +54,20 @@ pub fn Summary.false_positive_rate(self) -> F64 {
 type Edge { key: [u8], is_end: Bool, rate: F64 }
 
 // Returns false only if the key isn't in this part.
-pub fn Part.may_hold(self, key: [u8]) -> Bool { @admits(key, hash_of(key)) }
+pub fn Part.may_hold(self, key: [u8]) -> Bool { @may_hold_hashed(key, hash_of(key)) }
 
-fn Part.admits(self, key: [u8], hash: u64) -> Bool {
-  @bounds.low <= key <= @bounds.high and @filter.may_hold(hash)
+fn Part.may_hold_hashed(self, key: [u8], hash: u64) -> Bool {
+  @bounds.low <= key <= @bounds.high and @filter.has_bits_for(hash)
 }
 
-fn Summary.any_part_admits(self, key: [u8], hash: u64) -> Bool {
-  claim result == any part in @several { part.admits(key, hash) }
+fn Summary.any_part_may_hold_hashed(self, key: [u8], hash: u64) -> Bool {
+  claim result == any part in @several { part.may_hold_hashed(key, hash) }
 
-  if not @is_in_order { return @several.any(part => part.admits(key, hash)) }
+  if not @is_in_order { return @several.any(part => part.may_hold_hashed(key, hash)) }
 
   // Only the first part that reaches the key can cover it.
   at = @several.partition_point(part => part.bounds.are_below(key))
-  @several.get(at) is some(part) and part.admits(key, hash)
+  @several.get(at) is some(part) and part.may_hold_hashed(key, hash)
 }
 
 // Only the last part ever changes, so only it can put the parts out of order.
@@ -166,7 +166,9 @@ fn Summary.push_part(edit self, take part: Part) {
   @is_in_order = @is_in_order and last_is_in_order(@several)
 }
 
-// Returns how many parts have only keys that are below the cutoff.
+// Returns how many parts have only keys that are below the cutoff. It isn't enough that a part
+// begins below it, since dropping that part would hide its greatest key, which the batch still
+// holds.
 internal fn Summary.count_expired(self, cutoff: [u8]) -> Size {
   claim result == @all_parts().size - unexpired(@all_parts(), cutoff).size
 
@@ -194,10 +196,6 @@ internal fn Summary.without_expired(self, cutoff: [u8]) -> Summary {
   kept
 }
 
-// It isn't enough that a part begins below the cutoff. Its greatest key is a real one, so unless
-// that's below too, dropping the part would hide a key that the batch still holds.
-fn Bounds.are_below(self, cutoff: [u8]) -> Bool { @high < cutoff }
-
 // The claims are written in terms of these definitions.
 
 internal spec fn Summary.all_parts(self) -> [Part] {
@@ -210,13 +208,14 @@ spec fn any_has(parts: [Part], mark: Mark) -> Bool {
   any part in parts { part.has(mark) }
 }
 
-// Only a proof's key can be too long for a list.
-spec fn Part.lets_through(self, key: [u8]) -> Bool {
+// This is `may_hold` for use in a definition. A proof has to cover keys of any size, but it can
+// only pass ordinary code a key that would fit in memory, so a longer one counts as ruled out.
+spec fn Part.may_hold_any_size(self, key: [u8]) -> Bool {
   key.size <= Size.max_items() and @may_hold(key)
 }
 
-spec fn any_may_hold(parts: [Part], key: List<u8>) -> Bool {
-  any part in parts { part.lets_through(key) }
+spec fn any_part_may_hold(parts: [Part], key: List<u8>) -> Bool {
+  any part in parts { part.may_hold_any_size(key) }
 }
 
 // The parts that have a key at the cutoff or above, in order.
@@ -256,12 +255,12 @@ internal spec fn none_grew_past(part_size: Int, existing: [Part], parts: [Part])
 // Whether a key was skipped if the last part let it through, joined that if there was room, and
 // otherwise began a new part.
 internal spec fn took_key(before: [Part], after: [Part], key: [u8], part_size: Int) -> Bool {
-  if before.last() is some(last) and last.lets_through(key) { return identical(after, before) }
+  if before.last() is some(last) and last.may_hold_any_size(key) { return identical(after, before) }
   kept = before.size - if has_room(before, 1, part_size) { 1 } else { 0 }
   if after.size != kept + 1 or not identical(after[..kept], before[..kept]) { return false }
 
   part = after[kept]
-  part.lets_through(key)
+  part.may_hold_any_size(key)
     and if before.get(kept) is some(was) {
       part.filter.shape == was.filter.shape
         and (part.count, was.count) is (some(total), some(earlier))

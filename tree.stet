@@ -5,7 +5,7 @@ part proofs/tree
 
 import ./filter { Shape, hash_of }
 import ./similarity { Distance, distance }
-import ./summary { Mark, Part, Summary, admits_its_least_key, admits_more }
+import ./summary { Mark, Part, Summary, least_key_gets_through, more_marks_lose_no_key }
 
 // A wider branch would fill its filter sooner, and narrower ones would need more filters.
 const min_children = 3
@@ -62,7 +62,7 @@ pub fn Tree.insert(edit self, take batch: Frozen<Batch>) {
   }
 
   // Probes wouldn't limit the work if one could read through a batch's parts.
-  claim Part.admits never called
+  claim Part.may_hold_hashed never called
 
   @root.insert(batch)
   if @root.children.size <= max_children { return }
@@ -88,7 +88,7 @@ pub fn Tree.remove(edit self, batch: Batch) {
     @count(other) == (old self).count(other) - one_if_same(batch, other)
   }
 
-  proof admits_its_least_key(batch.summary)
+  proof least_key_gets_through(batch.summary)
   key = (batch.summary.bounds else never).low
   _ = @root.remove(batch.name, key, hash_of(key))
 
@@ -96,7 +96,7 @@ pub fn Tree.remove(edit self, batch: Batch) {
   if @root.height > 1 and @root.children.size == 1 { @root = take_branch(edit @root.children, 0) }
 }
 
-// Adds each batch below this branch whose own summary admits the key, and returns how many
+// Adds each batch below this branch whose own summary lets the key through, and returns how many
 // summaries it tested.
 pub fn Branch.search(self, key: [u8], hash: u64, edit found: List<Frozen<Batch>>) -> ignorable Int {
   proved require @node_count() <= 2 * max_batches
@@ -104,12 +104,12 @@ pub fn Branch.search(self, key: [u8], hash: u64, edit found: List<Frozen<Batch>>
   claim every batch: Batch {
     copies(found, batch)
       == copies(old found, batch)
-        + if batch.summary.admits(key, hash) { count_in(@children, batch) } else { 0 }
+        + if batch.summary.may_hold_hashed(key, hash) { count_in(@children, batch) } else { 0 }
   }
 
   claim result == @tests_for(key, hash)
 
-  if not @summary.admits(key, hash) {
+  if not @summary.may_hold_hashed(key, hash) {
     proof rules_out_all_below(self, key, hash)
     return 1
   }
@@ -119,7 +119,11 @@ pub fn Branch.search(self, key: [u8], hash: u64, edit found: List<Frozen<Batch>>
     invariant every batch: Batch {
       copies(found, batch)
         == copies(old found, batch)
-          + if batch.summary.admits(key, hash) { count_in(@children[..done], batch) } else { 0 }
+          + if batch.summary.may_hold_hashed(key, hash) {
+            count_in(@children[..done], batch)
+          } else {
+            0
+          }
     }
 
     invariant tested == 1 + @children[..done].sum(each => each.tests_for(key, hash))
@@ -127,7 +131,7 @@ pub fn Branch.search(self, key: [u8], hash: u64, edit found: List<Frozen<Batch>>
     proof tests_add_up(@children, done, key, hash)
     tested += match child {
       :leaf(batch) => {
-        if batch.summary.admits(key, hash) { found.push(batch) }
+        if batch.summary.may_hold_hashed(key, hash) { found.push(batch) }
         1
       }
       :branch(branch) => {
@@ -193,8 +197,8 @@ fn Branch.insert(edit self, take batch: Frozen<Batch>) {
   adopt(edit @children, child)
 }
 
-// Removes a batch that has this name and admits this key. This may leave the branch with one child
-// too few, for its parent to deal with.
+// Removes a batch that has this name and lets this key through. This may leave the branch with one
+// child too few, for its parent to deal with.
 fn Branch.remove(edit self, name: Str, key: [u8], hash: u64) -> Frozen<Batch>? {
   proved require @height == 1 or @children.size >= 2
   decreases @height
@@ -208,11 +212,13 @@ fn Branch.remove(edit self, name: Str, key: [u8], hash: u64) -> Frozen<Batch>? {
     }
   } else {
     identical(self, old self) and every other: Batch {
-      if other.name == name and other.summary.admits(key, hash) { count_in(@children, other) == 0 }
+      if other.name == name and other.summary.may_hold_hashed(key, hash) {
+        count_in(@children, other) == 0
+      }
     }
   }
 
-  if not @summary.admits(key, hash) {
+  if not @summary.may_hold_hashed(key, hash) {
     proof rules_out_all_below(self, key, hash)
     return none
   }
@@ -220,7 +226,7 @@ fn Branch.remove(edit self, name: Str, key: [u8], hash: u64) -> Frozen<Batch>? {
   for at in 0..@children.size {
     invariant identical(self, old self)
     invariant every other: Batch {
-      if other.name == name and other.summary.admits(key, hash) {
+      if other.name == name and other.summary.may_hold_hashed(key, hash) {
         count_in(@children[..at], other) == 0
       }
     }
@@ -280,7 +286,7 @@ fn Node.distance_to(self, newcomer: Summary) -> Distance {
   if not whole.shares_keys() and self is :branch(branch) and newcomer.bounds is some(bounds) {
     for key in [bounds.low[..], bounds.high[..]] {
       hash = hash_of(key)
-      if not branch.summary.admits_overall(key, hash) { continue }
+      if not branch.summary.may_hold_overall(key, hash) { continue }
       var probes: Size = max_probes
       batch = branch.first_candidate(key, hash, edit probes) else continue
       own = distance(batch.summary, newcomer)
@@ -291,16 +297,16 @@ fn Node.distance_to(self, newcomer: Summary) -> Distance {
   whole
 }
 
-// Returns the first batch below this branch whose overall bounds and filter admit the key, since
-// those are all that `distance` compares. Each child that's tested uses up a probe, and it gives up
-// when there are none left.
+// Returns the first batch below this branch whose overall bounds and filter let the key through,
+// since those are all that `distance` compares. Each child that's tested uses up a probe, and it
+// gives up when there are none left.
 fn Branch.first_candidate(self, key: [u8], hash: u64, edit probes: Size) -> Frozen<Batch>? {
   decreases @height
 
   for child in @children {
     if probes == 0 { return none }
     probes -= 1
-    if not child.summary().admits_overall(key, hash) { continue }
+    if not child.summary().may_hold_overall(key, hash) { continue }
     match child {
       :leaf(batch) => return batch
       :branch(branch) => {
@@ -425,12 +431,12 @@ pub spec fn Node.node_count(self) -> Int {
   }
 }
 
-// A lookup tests a branch's summary, and then its children's unless that ruled the key out. Only
-// a proof's key can be too long for a list.
+// A lookup tests a branch's summary, and then its children's unless that ruled the key out. The
+// key's size is tested for the reason given at `Part.may_hold_any_size`.
 pub spec fn Branch.tests_for(self, key: [u8], hash: u64) -> Int {
   claim 1 <= result <= @node_count()
 
-  if key.size <= Size.max_items() and @summary.admits(key, hash) {
+  if key.size <= Size.max_items() and @summary.may_hold_hashed(key, hash) {
     1 + @children.sum(child => child.tests_for(key, hash))
   } else {
     1

@@ -3,9 +3,9 @@
 part of summary
 
 // A summary's own bounds and filter never rule out a key that one of its parts lets through.
-internal proof fn admits_as_its_parts_do(summary: Summary) {
+internal proof fn answers_as_its_parts_do(summary: Summary) {
   claim every key: List<u8> {
-    summary.may_hold(key) == any_may_hold(summary.all_parts(), key)
+    summary.may_hold(key) == any_part_may_hold(summary.all_parts(), key)
   }
 
   prove every part in summary.several { is_within(part, summary.bounds, summary.filter) } by {
@@ -14,7 +14,7 @@ internal proof fn admits_as_its_parts_do(summary: Summary) {
 }
 
 // This is how the tree finds a batch to remove.
-internal proof fn admits_its_least_key(summary: Summary) {
+internal proof fn least_key_gets_through(summary: Summary) {
   claim if summary.bounds is some(bounds) { summary.may_hold(bounds.low) }
 
   if summary.bounds is some(bounds) and not summary.several.is_empty() {
@@ -27,7 +27,7 @@ internal proof fn admits_its_least_key(summary: Summary) {
 
 spec fn is_within(part: Part, bounds: Bounds?, filter: Filter) -> Bool {
   starts_by(bounds, part.bounds.low) and reaches(bounds, part.bounds.high) and every hash: u64 {
-    if part.filter.may_hold(hash) { filter.may_hold(hash) }
+    if part.filter.has_bits_for(hash) { filter.has_bits_for(hash) }
   }
 }
 
@@ -62,7 +62,7 @@ proof fn joining_loses_no_key(part: Part, joined: Part) {
 proof fn taking_in_loses_no_key(before: [Part], after: [Part], part: Part, part_size: Int) {
   require took_in(before, after, part, part_size)
   claim every key: List<u8> {
-    if any_may_hold(before, key) or part.may_hold(key) { any_may_hold(after, key) }
+    if any_part_may_hold(before, key) or part.may_hold(key) { any_part_may_hold(after, key) }
   }
 
   if has_room(before, part.count, part_size) {
@@ -77,8 +77,8 @@ proof fn combining_loses_no_key(before: Summary, after: Summary, part: Part, par
     if before.may_hold(key) or part.may_hold(key) { after.may_hold(key) }
   }
 
-  admits_as_its_parts_do(before)
-  admits_as_its_parts_do(after)
+  answers_as_its_parts_do(before)
+  answers_as_its_parts_do(after)
   taking_in_loses_no_key(before.all_parts(), after.all_parts(), part, part_size)
 }
 
@@ -90,15 +90,15 @@ proof fn adding_loses_no_key(before: Summary, after: Summary, key: List<u8>, par
     if before.may_hold(other) { after.may_hold(other) }
   }
 
-  admits_as_its_parts_do(after)
+  answers_as_its_parts_do(after)
   taking_a_key_loses_none(before.all_parts(), after.all_parts(), key, part_size)
 }
 
 proof fn taking_a_key_loses_none(before: [Part], after: [Part], key: List<u8>, part_size: Int) {
   require took_key(before, after, key, part_size)
-  claim any_may_hold(after, key)
+  claim any_part_may_hold(after, key)
   claim every other: List<u8> {
-    if any_may_hold(before, other) { any_may_hold(after, other) }
+    if any_part_may_hold(before, other) { any_part_may_hold(after, other) }
   }
 
   if before.last() is some(last) { joining_loses_no_key(last, after[before.size - 1]) }
@@ -109,7 +109,7 @@ spec fn are_cut_up_to(parts: [Part], part_size: Int, key: [u8]) -> Bool {
   are_cut(parts, part_size)
     and parts.last() is some(last)
     and last.bounds.high == key
-    and last.lets_through(key)
+    and last.may_hold_any_size(key)
 }
 
 proof fn cutting_goes_on(
@@ -138,8 +138,8 @@ proof fn expiring_only_loses_old_keys(before: Summary, after: Summary, cutoff: [
   require identical(after.all_parts(), unexpired(before.all_parts(), cutoff))
   claim after.only_lost_keys_below(before, cutoff)
 
-  admits_as_its_parts_do(before)
-  admits_as_its_parts_do(after)
+  answers_as_its_parts_do(before)
+  answers_as_its_parts_do(after)
 }
 
 proof fn plain_reads_back(summary: Summary) {
@@ -149,7 +149,7 @@ proof fn plain_reads_back(summary: Summary) {
   words_read_back(summary.filter)
 }
 
-proof fn divided_reads_back(summary: Summary, saved: SavedParts) {
+proof fn parts_read_back(summary: Summary, saved: SavedParts) {
   require saved.describes(summary)
   claim Summary.from_bytes(summary.filter.shape, with_checksum(bytes.encode(saved), true))
     .is_copy_of(summary)
@@ -164,13 +164,15 @@ proof fn copy_is_alike(loaded: Summary, summary: Summary) {
 
   copies_are_alike(loaded.all_parts(), summary.all_parts())
   marks_settle_it(loaded, summary)
-  admits_as_its_parts_do(loaded)
+  answers_as_its_parts_do(loaded)
 }
 
 proof fn copies_are_alike(ours: [Part], theirs: [Part]) {
   require ours.size == theirs.size and every at, part in ours { part.is_copy_of(theirs[at]) }
   claim every mark: Mark { any_has(ours, mark) == any_has(theirs, mark) }
-  claim every key: List<u8> { any_may_hold(ours, key) == any_may_hold(theirs, key) }
+  claim every key: List<u8> {
+    any_part_may_hold(ours, key) == any_part_may_hold(theirs, key)
+  }
 }
 
 proof fn marks_settle_it(first: Summary, second: Summary) {

@@ -4,27 +4,27 @@ part of tree
 
 // This is why a search can skip a branch that rules the key out.
 proof fn rules_out_all_below(branch: Branch, key: List<u8>, hash: u64) {
-  require not branch.summary.admits(key, hash)
+  require not branch.summary.may_hold_hashed(key, hash)
   claim every batch: Batch {
-    if batch.summary.admits(key, hash) { count_in(branch.children, batch) == 0 }
+    if batch.summary.may_hold_hashed(key, hash) { count_in(branch.children, batch) == 0 }
   }
 
   prove every batch: Batch {
-    if count_in(branch.children, batch) > 0 and batch.summary.admits(key, hash) {
-      branch.summary.admits(key, hash)
+    if count_in(branch.children, batch) > 0 and batch.summary.may_hold_hashed(key, hash) {
+      branch.summary.may_hold_hashed(key, hash)
     }
   } by {
-    admits_what_is_below(branch, batch, key, hash)
+    lets_through_all_below(branch, batch, key, hash)
   }
 }
 
-proof fn admits_what_is_below(branch: Branch, batch: Batch, key: List<u8>, hash: u64) {
-  require count_in(branch.children, batch) > 0 and batch.summary.admits(key, hash)
-  claim branch.summary.admits(key, hash)
+proof fn lets_through_all_below(branch: Branch, batch: Batch, key: List<u8>, hash: u64) {
+  require count_in(branch.children, batch) > 0 and batch.summary.may_hold_hashed(key, hash)
+  claim branch.summary.may_hold_hashed(key, hash)
 
   if branch.children.first_where(child => child.count(batch) > 0) is some(child) {
-    if child is :branch(below) { admits_what_is_below(below, batch, key, hash) }
-    admits_more(branch.summary, child.summary(), key, hash)
+    if child is :branch(below) { lets_through_all_below(below, batch, key, hash) }
+    more_marks_lose_no_key(branch.summary, child.summary(), key, hash)
   }
 }
 
