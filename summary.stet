@@ -1,6 +1,7 @@
 // All that's kept of a set of keys: its bounds, its filter and its parts.
 
-part summary_bytes, summary_parts, proofs/summary
+part summary_parts, summary_adding, summary_search, summary_rate, summary_expiry, summary_bytes
+part proofs/summary
 
 import ./filter { Count, Filter, Shape, hash_of, words_read_back }
 
@@ -111,79 +112,6 @@ fn cut(shape: Shape, take keys: List<[u8]>, part_size: Count) -> Summary {
   }
 
   summary
-}
-
-// Adds a key to the last part, or to a new one if that's full. Nothing changes if the last part
-// already lets it through.
-pub fn Summary.add(edit self, key: [u8]) {
-  claim @filter.shape == old @filter.shape and @part_size == old @part_size and @may_hold(key)
-  claim if @part_size is some(size) { took_key((old self).all_parts(), @all_parts(), key, size) }
-  claim every other: List<u8> {
-    if (old self).may_hold(other) { @may_hold(other) }
-  }
-
-  claim every mark: Mark {
-    @has(mark) == ((old self).has(mark) or leaves(@filter.shape, key, mark))
-  }
-
-  if @part_size is some(part_size) {
-    @add_to_parts(key, part_size)
-    proof adding_loses_no_key(old self, self, key, part_size)
-  } else {
-    widen(edit @bounds, key, key)
-    @filter.add(hash_of(key))
-  }
-}
-
-// Makes this a summary of the other's keys too. Each of the other's parts joins the last one here
-// if there's room, as there always is in a plain summary, and otherwise goes at the end.
-pub fn Summary.add_all(edit self, other: Summary) {
-  require other.filter.shape == @filter.shape
-  claim @filter.shape == old @filter.shape and @part_size == old @part_size
-  claim every mark: Mark { @has(mark) == ((old self).has(mark) or other.has(mark)) }
-  claim every key: List<u8> {
-    if (old self).may_hold(key) or other.may_hold(key) { @may_hold(key) }
-  }
-
-  claim if @part_size is some(size) {
-    none_grew_past(size, (old self).all_parts() + other.all_parts(), @all_parts())
-  }
-
-  if @part_size is some(part_size) {
-    proof answers_as_its_parts_do(other)
-    for done, part in other.parts() {
-      invariant @filter.shape == old @filter.shape and @part_size == old @part_size
-      invariant every mark: Mark {
-        @has(mark) == ((old self).has(mark) or any_has(other.all_parts()[..done], mark))
-      }
-
-      invariant every key: List<u8> {
-        if (old self).may_hold(key) or any_part_may_hold(other.all_parts()[..done], key) {
-          @may_hold(key)
-        }
-      }
-
-      spec before = self
-      @add_part(part, part_size)
-      proof combining_loses_no_key(before, self, part, part_size)
-    }
-  } else {
-    if other.bounds is some(bounds) { widen(edit @bounds, bounds.low, bounds.high) }
-    @filter.add_all(other.filter)
-  }
-}
-
-// Returns false only if the key was never added.
-pub fn Summary.may_hold(self, key: [u8]) -> Bool { @may_hold_hashed(key, hash_of(key)) }
-
-// Does the same for a caller that has already hashed the key.
-internal fn Summary.may_hold_hashed(self, key: [u8], hash: u64) -> Bool {
-  @may_hold_overall(key, hash) and (@several.is_empty() or @any_part_may_hold_hashed(key, hash))
-}
-
-// Tests just the summary's own bounds and filter, which may let through more than its parts do.
-internal fn Summary.may_hold_overall(self, key: [u8], hash: u64) -> Bool {
-  @bounds is some(bounds) and bounds.low <= key <= bounds.high and @filter.has_bits_for(hash)
 }
 
 fn widen(edit bounds: Bounds?, low: [u8], high: [u8]) {

@@ -1,0 +1,188 @@
+// Adds a key, or all of another summary, to a summary.
+
+part of summary
+
+// Adds a key to the last part, or to a new one if that's full. Nothing changes if the last part
+// already lets it through.
+pub fn Summary.add(edit self, key: [u8]) {
+  claim @filter.shape == old @filter.shape and @part_size == old @part_size and @may_hold(key)
+  claim if @part_size is some(size) { took_key((old self).all_parts(), @all_parts(), key, size) }
+  claim every other: List<u8> {
+    if (old self).may_hold(other) { @may_hold(other) }
+  }
+
+  claim every mark: Mark {
+    @has(mark) == ((old self).has(mark) or leaves(@filter.shape, key, mark))
+  }
+
+  if @part_size is some(part_size) {
+    @add_to_parts(key, part_size)
+    proof adding_loses_no_key(old self, self, key, part_size)
+  } else {
+    widen(edit @bounds, key, key)
+    @filter.add(hash_of(key))
+  }
+}
+
+// Makes this a summary of the other's keys too. Each of the other's parts joins the last one here
+// if there's room, as there always is in a plain summary, and otherwise goes at the end.
+pub fn Summary.add_all(edit self, other: Summary) {
+  require other.filter.shape == @filter.shape
+  claim @filter.shape == old @filter.shape and @part_size == old @part_size
+  claim every mark: Mark { @has(mark) == ((old self).has(mark) or other.has(mark)) }
+  claim every key: List<u8> {
+    if (old self).may_hold(key) or other.may_hold(key) { @may_hold(key) }
+  }
+
+  claim if @part_size is some(size) {
+    none_grew_past(size, (old self).all_parts() + other.all_parts(), @all_parts())
+  }
+
+  if @part_size is some(part_size) {
+    proof answers_as_its_parts_do(other)
+    for done, part in other.parts() {
+      invariant @filter.shape == old @filter.shape and @part_size == old @part_size
+      invariant every mark: Mark {
+        @has(mark) == ((old self).has(mark) or any_has(other.all_parts()[..done], mark))
+      }
+
+      invariant every key: List<u8> {
+        if (old self).may_hold(key) or any_part_may_hold(other.all_parts()[..done], key) {
+          @may_hold(key)
+        }
+      }
+
+      spec before = self
+      @add_part(part, part_size)
+      proof combining_loses_no_key(before, self, part, part_size)
+    }
+  } else {
+    if other.bounds is some(bounds) { widen(edit @bounds, bounds.low, bounds.high) }
+    @filter.add_all(other.filter)
+  }
+}
+
+fn Part.of_key(shape: Shape, key: [u8]) -> Part {
+  claim result.filter.shape == shape and result.count == 1 and result.may_hold(key)
+  claim every mark: Mark { result.has(mark) == leaves(shape, key, mark) }
+
+  var filter = Filter.new(shape)
+  filter.add(hash_of(key))
+  Part { bounds: Bounds { low: key, high: key }, filter, count: 1 }
+}
+
+fn Summary.last_part_may_hold(self, key: [u8]) -> Bool {
+  if @several.last() is some(last) { last.may_hold(key) } else { @may_hold(key) }
+}
+
+// Returns the count that the last part would have if this many keys joined it, or none if they
+// can't.
+fn Summary.joined_count(self, added: Count?, part_size: Count) -> Count? {
+  count = if @several.last() is some(last) { last.count } else { @lone_count }
+  total = (try count) + (try added)
+  if total <= part_size { total } else { none }
+}
+
+// Adds a key to a summary that has a part size.
+fn Summary.add_to_parts(edit self, key: [u8], part_size: Count) {
+  proved require @part_size is not none
+  claim @filter.shape == old @filter.shape and @part_size == old @part_size
+  claim took_key((old self).all_parts(), @all_parts(), key, part_size)
+  claim every mark: Mark {
+    @has(mark) == ((old self).has(mark) or leaves(@filter.shape, key, mark))
+  }
+
+  if @last_part_may_hold(key) { return }
+  count = @joined_count(1, part_size) else return @push_part(Part.of_key(@filter.shape, key))
+
+  hash = hash_of(key)
+  if edit @several.last() is some(last) {
+    last.bounds.widen(key, key)
+    last.filter.add(hash)
+    last.count = count
+    @is_in_order = @is_in_order and last_is_in_order(@several)
+  } else {
+    @lone_count = count
+  }
+
+  widen(edit @bounds, key, key)
+  @filter.add(hash)
+}
+
+// Adds another's part to a summary that has a part size.
+fn Summary.add_part(edit self, take part: Part, part_size: Count) {
+  proved require part.filter.shape == @filter.shape and @part_size is not none
+  claim @filter.shape == old @filter.shape and @part_size == old @part_size
+  claim every mark: Mark { @has(mark) == ((old self).has(mark) or (old part).has(mark)) }
+  claim took_in((old self).all_parts(), @all_parts(), old part, part_size)
+
+  count = @joined_count(part.count, part_size) else return @push_part(part)
+
+  if edit @several.last() is some(last) {
+    last.bounds.widen(part.bounds.low, part.bounds.high)
+    last.filter.add_all(part.filter)
+    last.count = count
+    @is_in_order = @is_in_order and last_is_in_order(@several)
+  } else {
+    @lone_count = count
+  }
+
+  widen(edit @bounds, part.bounds.low, part.bounds.high)
+  @filter.add_all(part.filter)
+}
+
+// The claims are written in terms of these definitions.
+
+// Whether each part is within the part size, unless it's one that already existed.
+internal spec fn none_grew_past(part_size: Int, existing: [Part], parts: [Part]) -> Bool {
+  every part in parts {
+    (part.count is some(count) and count <= part_size)
+      or any was in existing { identical(was, part) }
+  }
+}
+
+// Whether a key was skipped if the last part let it through, joined that if there was room, and
+// otherwise began a new part.
+internal spec fn took_key(before: [Part], after: [Part], key: [u8], part_size: Int) -> Bool {
+  if before.last() is some(last) and last.may_hold_any_size(key) { return identical(after, before) }
+  kept = before.size - if has_room(before, 1, part_size) { 1 } else { 0 }
+  if after.size != kept + 1 or not identical(after[..kept], before[..kept]) { return false }
+
+  part = after[kept]
+  part.may_hold_any_size(key)
+    and if before.get(kept) is some(was) {
+      part.filter.shape == was.filter.shape
+        and (part.count, was.count) is (some(total), some(earlier))
+        and total == earlier + 1
+        and every mark: Mark {
+          part.has(mark) == (was.has(mark) or leaves(part.filter.shape, key, mark))
+        }
+    } else {
+      part.count == 1
+        and every mark: Mark { part.has(mark) == leaves(part.filter.shape, key, mark) }
+    }
+}
+
+// Whether a part joined the last one if there was room, and otherwise went at the end.
+spec fn took_in(before: [Part], after: [Part], part: Part, part_size: Int) -> Bool {
+  if not has_room(before, part.count, part_size) { return identical(after, before + [part]) }
+  last = before.size - 1
+  after.size == before.size
+    and (every at in 0..last { identical(after[at], before[at]) })
+    and is_join_of(after[last], before[last], part)
+}
+
+spec fn has_room(parts: [Part], added: Count?, part_size: Int) -> Bool {
+  parts.last() is some(last)
+    and last.count is some(ours)
+    and added is some(theirs)
+    and ours + theirs <= part_size
+}
+
+spec fn is_join_of(joined: Part, first: Part, second: Part) -> Bool {
+  joined.filter.shape == first.filter.shape
+    and joined.filter.shape == second.filter.shape
+    and (joined.count, first.count, second.count) is (some(total), some(ours), some(theirs))
+    and total == ours + theirs
+    and every mark: Mark { joined.has(mark) == (first.has(mark) or second.has(mark)) }
+}
