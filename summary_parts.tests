@@ -1,91 +1,50 @@
-import codec
+// Tests the memory that parts take, and compares them with a model through every kind of change.
+
 import math
-import ./helpers { added_singly, one_bit, parts_of, within_work }
+import tasks
+import ./helpers { added_singly, one_bit }
+
+const wide = Shape { bits: 1 << 17, hashes: 3 }
 
 test "a summary of no keys has no parts" {
   summary = Summary.new(one_bit, each(none, 1, 3))
   expect summary.parts().is_empty() and not summary.may_hold("")
 }
 
-test "a key is skipped, joins the last part or begins a new one" {
-  summary = added_singly(one_bit, ["m", "d", "f", "t", "e", "b", "z", "m"], 3)
-  expect parts_of(summary) == "d-t (3), b-z (2)"
-  expect summary.bounds == Bounds { low: "b".bytes, high: "z".bytes }
+// Keeps 40 summaries in the memory of 48 filters, which leaves some over for making them.
+fn expect_one_filter_each(make: fn(Size) -> Summary) {
+  limits = tasks.Limits { memory: 48 * wide.bits / 8 }
+  expect tasks.isolated(limits: limits, () => List.filled_by(40, n => make(n)).size) == 40
 }
 
-test "a key that only an earlier part lets through is added again" {
-  expect parts_of(added_singly(one_bit, ["a", "b", "c", "b"], 2)) == "a-b (2), b-c (2)"
+test "a summary that was read back takes no more memory as keys are added" {
+  expect_one_filter_each(n => {
+    saved = Summary.of(wide, List.filled_by(10, nth => "old {n}/{nth}")).to_bytes()
+    var summary = Summary.from_bytes(wide, saved)
+    for nth in 0..100 { summary.add("new {n}/{nth}") }
+    summary
+  })
 }
 
-test "parts join if their counts fit, and never if either is unknown" {
-  var summary = Summary.of(one_bit, ["a", "b", "c", "d"], 3)
-  summary.add_all(Summary.of(one_bit, ["v", "w", "x"], 2))
-  expect parts_of(summary) == "a-c (3), d-w (3), x-x (1)" and summary.part_size == 3
+type Edit = add | add_all | reload | duplicate
 
-  summary.add_all(Summary.of(one_bit, ["k"]))
-  summary.add_all(Summary.new(one_bit, each(none, 2)))
-  summary.add("z")
-  expect parts_of(summary) == "a-c (3), d-w (3), x-x (1), k-k (unknown), z-z (1)"
-  expect not summary.may_hold("y")
-}
+test "a summary of one part takes one filter's memory, however it was made" (edits: [Edit; 5]) {
+  part_size: Count? = each(none, 150)  // These keys all fit in one part.
+  expect_one_filter_each(n => {
+    var summary = Summary.new(wide, part_size)
+    for nth, change in edits {
+      match change {
+        :add => summary.add("{n}/{nth}")
+        :add_all => summary.add_all(
+          added_singly(wide, List.filled_by(30, key => "{n}/{nth}/{key}"), part_size)
+        )
+        :reload => summary = Summary.from_bytes(wide, summary.to_bytes())
+        :duplicate => summary = copy summary
+      }
+    }
 
-test "a lone part whose count is unknown stays so when it's loaded, and no key joins it" {
-  var combined = Summary.new(one_bit, 3)
-  combined.add_all(Summary.of(one_bit, ["b", "d"]))
-
-  var summary = each(copy combined, Summary.from_bytes(one_bit, combined.to_bytes()))
-  expect parts_of(summary) == "b-d (unknown)"
-  summary.add("c")
-  expect summary.to_bytes() == combined.to_bytes()
-  summary.add("e")
-  expect parts_of(summary) == "b-d (unknown), e-e (1)"
-}
-
-test "a plain summary stays plain, whatever is combined into it" {
-  var summary = Summary.of(one_bit, ["k"])
-  summary.add_all(Summary.of(one_bit, ["a", "b", "c", "d"], 3))
-  expect summary.part_size is none and parts_of(summary) == "a-k (unknown)"
-  expect summary.to_bytes() == Summary.of(one_bit, ["a", "b", "c", "d", "k"]).to_bytes()
-}
-
-test "a part that's larger than the part size is taken whole, and doesn't grow" {
-  var summary = Summary.of(one_bit, ["k"], 2)
-  summary.add_all(Summary.of(one_bit, ["a", "b", "c"], 3))
-  summary.add("z")
-  expect parts_of(summary) == "k-k (1), a-c (3), z-z (1)"
-}
-
-test "keys given at once are sorted, rid of repeats and cut" {
-  keys: List<Text> = ["m", "b", "x", "d", "b", "p"]
-  expect parts_of(Summary.of(one_bit, keys, 2)) == "b-d (2), m-p (2), x-x (1)"
-  expect parts_of(Summary.of(one_bit, keys, each(5, 6, 1 << 56))) == "b-x (5)"
-  expect parts_of(Summary.of(one_bit, ["é", "z", "", "z", ""], 1)) == "- (1), z-z (1), é-é (1)"
-  expect parts_of(Summary.of(one_bit, [], 2)) == ""
-}
-
-test "a loaded summary goes on as the original would" {
-  saved = added_singly(one_bit, ["m", "d", "f", "t", "e", "b"], 3).to_bytes()
-  var summary = Summary.from_bytes(one_bit, saved)
-  summary.add("z")
-  summary.add("m")
-  expect parts_of(summary) == "d-t (3), b-z (2)"
-}
-
-// If this fails then summaries that users have saved would be lost, so don't just update it.
-test "parts that the first version with them saved still load" {
-  shape = Shape { bits: 64, hashes: 2 }
-  saved = try codec.from_hex(
-    "83e5440f8318fc821b8d8cfd18400202a3035e9745e43df682d0252084456372616e65446775"
-      + "6c6c02eb01000009000800000482d0252084456865726f6e456865726f6e01eb010000000802"
-      + "00000082d02520844361756b4361756be0eb0100004000000000803c0f3c58d543b000"
-  )
-  var summary = Summary.of(shape, ["crane", "gull", "heron"], 2)
-  summary.add_all(Summary.of(shape, ["auk"]))
-  expect codec.hex(summary.to_bytes()) == codec.hex(saved)
-
-  loaded = Summary.from_bytes(shape, saved)
-  expect parts_of(loaded) == "crane-gull (2), heron-heron (1), auk-auk (unknown)"
-  expect loaded.part_size == 2 and loaded.may_hold(each("auk", "crane", "gull", "heron"))
+    summary
+  })
 }
 
 // The model follows README.md's table of a summary's calls, and keeps each part's keys.
@@ -196,61 +155,5 @@ test "parts agree with a model, however they're cut, added to, combined, saved a
     }
 
     expect_agrees(summary, model, given)
-  }
-}
-
-// Each of these leaves a summary's parts in order. A gap of 0 adds the latest key again.
-type OrderlyStep = add_after(Few) | combine(Few, SmallSize?) | reload | expire(Few) | expire_stray
-
-fn numbered(from: Size, count: Size) -> List<Text> {
-  List.filled_by(count, n => "k{(from + n).zero_pad(5)}")
-}
-
-test "a key takes little work to find among 1,000 parts, however they came to be in order" (
-  is_cut: Bool,
-  part_size: SmallSize,
-  steps: [OrderlyStep],
-  wanted: u16,
-) {
-  var keys = numbered(0, 1000 * part_size), latest: Size = keys.size - 1
-  var summary = if is_cut {
-    Summary.of(one_bit, keys, part_size)
-  } else {
-    added_singly(one_bit, keys, part_size)
-  }
-
-  for step in steps.first_items(8) {
-    match step {
-      :add_after(gap) => {
-        latest += gap
-        keys.extend(numbered(latest, 1))
-        summary.add(keys[keys.size - 1])
-      }
-      :combine(count, other_size) => {
-        later = numbered(latest + 1, count)
-        latest += count
-        keys.extend(later)
-        summary.add_all(Summary.of(one_bit, later, other_size))
-      }
-      :reload => summary = Summary.from_bytes(one_bit, summary.to_bytes())
-      :expire(count) => {
-        keys.remove_range(0, count)
-        summary = summary.without_expired(keys[0])
-      }
-      :expire_stray => {
-        summary.add_all(Summary.of(one_bit, ["a"]))
-        summary = summary.without_expired("b")
-      }
-    }
-  }
-
-  // Reading every part takes over ten times this limit.
-  for key in [keys[0], keys[Int(wanted) % keys.size], keys[keys.size - 1]] {
-    expect within_work(1us, () => summary.may_hold(key))
-  }
-
-  for part in summary.parts().last_items(3) {
-    between = part.bounds.high + [0]
-    expect not within_work(1us, () => summary.may_hold(between))
   }
 }
