@@ -71,15 +71,10 @@ fn Part.of_key(shape: Shape, key: [u8]) -> Part {
   Part { bounds: Bounds { low: key, high: key }, filter, count: 1 }
 }
 
-fn Summary.last_part_may_hold(self, key: [u8]) -> Bool {
-  if @several.last() is some(last) { last.may_hold(key) } else { @may_hold(key) }
-}
-
 // Returns the count that the last part would have if this many keys joined it, or none if they
 // can't.
 fn Summary.joined_count(self, added: Count?, part_size: Count) -> Count? {
-  count = if @several.last() is some(last) { last.count } else { @lone_count }
-  total = (try count) + (try added)
+  total = (try @last_part()?.count) + (try added)
   if total <= part_size { total } else { none }
 }
 
@@ -92,10 +87,10 @@ fn Summary.add_to_parts(edit self, key: [u8], part_size: Count) {
     @has(mark) == ((old self).has(mark) or leaves(@filter.shape, key, mark))
   }
 
-  if @last_part_may_hold(key) { return }
+  hash = hash_of(key)
+  if @last_part() is some(last) and may_hold_within(last.bounds, last.filter, key, hash) { return }
   count = @joined_count(1, part_size) else return @push_part(Part.of_key(@filter.shape, key))
 
-  hash = hash_of(key)
   if edit @several.last() is some(last) {
     last.bounds.widen(key, key)
     last.filter.add(hash)

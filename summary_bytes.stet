@@ -36,8 +36,11 @@ pub fn Summary.to_bytes(self) -> List<u8> {
 fn Summary.saved_parts(self, part_size: Count) -> SavedParts {
   claim if @part_size == part_size { result.describes(self) }
 
-  parts = @parts()
-    .map(part => SavedPart { bounds: part.bounds, words: part.filter.words(), count: part.count })
+  parts = List.filled_by(@part_count(), at => {
+    part = @part_at(at)
+    SavedPart { bounds: part.bounds, words: part.filter.words(), count: part.count }
+  })
+
   SavedParts { shape: @filter.shape, part_size, parts }
 }
 

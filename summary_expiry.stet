@@ -8,8 +8,12 @@ part of summary
 internal fn Summary.count_expired(self, cutoff: [u8]) -> Size {
   claim result == @all_parts().size - unexpired(@all_parts(), cutoff).size
 
-  if not @several.is_empty() { return @several.count(part => part.bounds.are_below(cutoff)) }
-  if @bounds is some(bounds) and bounds.are_below(cutoff) { 1 } else { 0 }
+  var expired: Size = 0
+  for at in 0..@part_count() {
+    if @part_at(at).bounds.are_below(cutoff) { expired += 1 }
+  }
+
+  expired
 }
 
 // Returns a summary of just the other parts.
@@ -20,12 +24,12 @@ internal fn Summary.without_expired(self, cutoff: [u8]) -> Summary {
 
   if @count_expired(cutoff) == 0 { return self }
 
-  // If there was only one part then it has expired, and this stays empty.
   var kept = Summary.new(@filter.shape, @part_size)
-  for part in @several {
+  for at in 0..@part_count() {
     invariant kept.filter.shape == @filter.shape and kept.part_size == @part_size
 
-    if not part.bounds.are_below(cutoff) { kept.push_part(part) }
+    part = @part_at(at)
+    if not part.bounds.are_below(cutoff) { kept.push_part(part.to_part()) }
   }
 
   proof expiring_only_loses_old_keys(self, kept, cutoff)

@@ -10,15 +10,38 @@ pub type Part {
 }
   claim @bounds.low <= @bounds.high and @filter.has_bits_for(hash_of(@bounds.low))
 
+// A part that's borrowed from a summary. It reads the same, however the part is stored.
+type PartView { bounds: read Bounds, filter: read Filter, count: Count? }
+  claim @bounds.low <= @bounds.high and @filter.has_bits_for(hash_of(@bounds.low))
+
+fn PartView.to_part(self) -> Part { Part { bounds: @bounds, filter: @filter, count: @count } }
+
 // Returns copies of the parts, in the order that they were begun. A summary of no keys has none,
 // and any other that's plain has one.
 pub fn Summary.parts(self) -> List<Part> {
   claim identical(result[..], @all_parts())
 
-  if not @several.is_empty() { return @several }
-  bounds = @bounds else return []
-  [Part { bounds, filter: @filter, count: @lone_count }]
+  List.filled_by(@part_count(), at => @part_at(at).to_part())
 }
+
+fn Summary.part_count(self) -> Size {
+  claim result == @all_parts().size
+
+  if not @several.is_empty() { @several.size } else if @bounds is none { 0 } else { 1 }
+}
+
+fn Summary.part_at(self, at: Size) -> PartView {
+  proved require at < @part_count()
+  claim identical(result.to_part(), @all_parts()[at])
+
+  if @several.get(at) is some(part) {
+    return PartView { bounds: part.bounds, filter: part.filter, count: part.count }
+  }
+
+  PartView { bounds: @bounds else never, filter: @filter, count: @lone_count }
+}
+
+fn Summary.last_part(self) -> PartView? { @part_at(try Size.of(@part_count() - 1)) }
 
 // Only the last part ever changes, so only it can put the parts out of order.
 fn last_is_in_order(parts: [Part]) -> Bool {

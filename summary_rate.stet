@@ -9,10 +9,11 @@ import math { ExactSum }
 pub fn Summary.false_positive_rate(self) -> F64 {
   claim if @all_parts().size <= 1 { identical(result, @filter.false_positive_rate()) }
 
-  if @several.is_empty() { return @filter.false_positive_rate() }
+  if @part_count() <= 1 { return @filter.false_positive_rate() }
 
   var edges = List<Edge>()
-  for part in @several {
+  for at in 0..@part_count() {
+    part = @part_at(at)
     rate = part.filter.false_positive_rate()
     edges.push(Edge { key: part.bounds.low, is_end: false, rate })
     edges.push(Edge { key: part.bounds.high, is_end: true, rate })

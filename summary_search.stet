@@ -13,14 +13,18 @@ internal fn Summary.may_hold_hashed(self, key: [u8], hash: u64) -> Bool {
 
 // Tests just the summary's own bounds and filter, which may let through more than its parts do.
 internal fn Summary.may_hold_overall(self, key: [u8], hash: u64) -> Bool {
-  @bounds is some(bounds) and bounds.low <= key <= bounds.high and @filter.has_bits_for(hash)
+  @bounds is some(bounds) and may_hold_within(bounds, @filter, key, hash)
 }
 
 // Returns false only if the key isn't in this part.
 pub fn Part.may_hold(self, key: [u8]) -> Bool { @may_hold_hashed(key, hash_of(key)) }
 
 fn Part.may_hold_hashed(self, key: [u8], hash: u64) -> Bool {
-  @bounds.low <= key <= @bounds.high and @filter.has_bits_for(hash)
+  may_hold_within(@bounds, @filter, key, hash)
+}
+
+fn may_hold_within(bounds: Bounds, filter: Filter, key: [u8], hash: u64) -> Bool {
+  bounds.low <= key <= bounds.high and filter.has_bits_for(hash)
 }
 
 fn Summary.any_part_may_hold_hashed(self, key: [u8], hash: u64) -> Bool {
