@@ -13,27 +13,26 @@ pub type Summary {
   pub readonly bounds: Bounds?,  // A summary of no keys has none.
   pub readonly filter: Filter,
   pub readonly part_size: Count?,  // A plain summary has none.
-  // The parts are only stored if there are two or more. A lone part has the summary's own bounds
-  // and filter, so just its count is kept.
-  several: List<Part> = [],
-  lone_count: Count? = none,
-  // Whether a key's part can be found by a binary search. This isn't saved.
-  is_in_order: Bool = true,
+  stored: StoredParts = :lone(none),
 }
   // A lookup of its least key finds it, which is how the tree finds a batch to remove.
   claim if @bounds is some(known) {
     known.low <= known.high and @filter.has_bits_for(hash_of(known.low))
   } else {
-    @lone_count is none and @several.is_empty() and every bit: Int { not @filter.has_bit(bit) }
+    @stored is :lone(none) and every bit: Int { not @filter.has_bit(bit) }
   }
   // A plain summary has at most one part, whose count is unknown.
-  claim if @part_size is none { @several.is_empty() and @lone_count is none }
-  claim @several.size != 1
-  claim @is_in_order == are_in_order(@several)
-  claim every part in @several { part.filter.shape == @filter.shape }
+  claim if @part_size is none { @stored is :lone(none) }
+  // Only two or more parts have filters of their own.
+  claim if @stored is :several(list) {
+    list.parts.size >= 2 and every part in list.parts { part.filter.shape == @filter.shape }
+  }
   // Its own bounds and filter are the union of its parts'.
-  claim @several.is_empty()
-    or every mark: Mark { has_mark(@bounds, @filter, mark) == any_has(@several, mark) }
+  claim if @stored is :several(list) {
+    every mark: Mark {
+      has_mark(@bounds, @filter, mark) == any_has(list.parts, mark)
+    }
+  }
 
 // Returns a summary of no keys. With a part size, it will keep them in parts of up to that many.
 pub fn Summary.new(shape: Shape, part_size: Count? = none) -> Summary {

@@ -16,7 +16,11 @@ pub fn Summary.add(edit self, key: [u8]) {
   }
 
   if @part_size is some(part_size) {
-    @add_to_parts(key, part_size)
+    hash = hash_of(key)
+    if not (@last_part() is some(last) and may_hold_within(last.bounds, last.filter, key, hash)) {
+      @add_to_parts(:key(key, hash), part_size)
+    }
+
     proof adding_loses_no_key(old self, self, key, part_size)
   } else {
     widen(edit @bounds, key, key)
@@ -40,7 +44,7 @@ pub fn Summary.add_all(edit self, other: Summary) {
 
   if @part_size is some(part_size) {
     proof answers_as_its_parts_do(other)
-    for done, part in other.parts() {
+    for done in 0..other.part_count() {
       invariant @filter.shape == old @filter.shape and @part_size == old @part_size
       invariant every mark: Mark {
         @has(mark) == ((old self).has(mark) or any_has(other.all_parts()[..done], mark))
@@ -53,8 +57,8 @@ pub fn Summary.add_all(edit self, other: Summary) {
       }
 
       spec before = self
-      @add_part(part, part_size)
-      proof combining_loses_no_key(before, self, part, part_size)
+      @add_to_parts(:part(other.part_at(done)), part_size)
+      proof combining_loses_no_key(before, self, other.all_parts()[done], part_size)
     }
   } else {
     if other.bounds is some(bounds) { widen(edit @bounds, bounds.low, bounds.high) }
@@ -62,68 +66,50 @@ pub fn Summary.add_all(edit self, other: Summary) {
   }
 }
 
-fn Part.of_key(shape: Shape, key: [u8]) -> Part {
-  claim result.filter.shape == shape and result.count == 1 and result.may_hold(key)
-  claim every mark: Mark { result.has(mark) == leaves(shape, key, mark) }
-
-  var filter = Filter.new(shape)
-  filter.add(hash_of(key))
-  Part { bounds: Bounds { low: key, high: key }, filter, count: 1 }
-}
-
-// Returns the count that the last part would have if this many keys joined it, or none if they
-// can't.
-fn Summary.joined_count(self, added: Count?, part_size: Count) -> Count? {
-  total = (try @last_part()?.count) + (try added)
-  if total <= part_size { total } else { none }
-}
-
-// Adds a key to a summary that has a part size.
-fn Summary.add_to_parts(edit self, key: [u8], part_size: Count) {
-  proved require @part_size is not none
-  claim @filter.shape == old @filter.shape and @part_size == old @part_size
-  claim took_key((old self).all_parts(), @all_parts(), key, part_size)
-  claim every mark: Mark {
-    @has(mark) == ((old self).has(mark) or leaves(@filter.shape, key, mark))
-  }
-
-  hash = hash_of(key)
-  if @last_part() is some(last) and may_hold_within(last.bounds, last.filter, key, hash) { return }
-  count = @joined_count(1, part_size) else return @push_part(Part.of_key(@filter.shape, key))
-
-  if edit @several.last() is some(last) {
-    last.bounds.widen(key, key)
-    last.filter.add(hash)
-    last.count = count
-    @is_in_order = @is_in_order and last_is_in_order(@several)
+// Joins an addition to the last part if their counts are known and there's room, and otherwise
+// makes it a new part.
+fn Summary.add_to_parts(edit self, added: Addition, part_size: Count) {
+  if (@last_part()?.count, added.count()) is (some(ours), some(theirs))
+      and ours + theirs <= part_size {
+    @grow_last_part(added, ours + theirs)
   } else {
-    @lone_count = count
+    @push_part(added.to_part(@filter.shape))
   }
-
-  widen(edit @bounds, key, key)
-  @filter.add(hash)
 }
 
-// Adds another's part to a summary that has a part size.
-fn Summary.add_part(edit self, take part: Part, part_size: Count) {
-  proved require part.filter.shape == @filter.shape and @part_size is not none
-  claim @filter.shape == old @filter.shape and @part_size == old @part_size
-  claim every mark: Mark { @has(mark) == ((old self).has(mark) or (old part).has(mark)) }
-  claim took_in((old self).all_parts(), @all_parts(), old part, part_size)
+// What's being added to a summary's parts: a key with its hash, or a part of another summary. A key
+// isn't made into a Part first, since that would take a whole filter.
+type Addition = key([u8], u64) | part(PartView)
 
-  count = @joined_count(part.count, part_size) else return @push_part(part)
-
-  if edit @several.last() is some(last) {
-    last.bounds.widen(part.bounds.low, part.bounds.high)
-    last.filter.add_all(part.filter)
-    last.count = count
-    @is_in_order = @is_in_order and last_is_in_order(@several)
-  } else {
-    @lone_count = count
+fn Addition.count(self) -> Count? {
+  match self {
+    :key(_, _) => 1
+    :part(part) => part.count
   }
+}
 
-  widen(edit @bounds, part.bounds.low, part.bounds.high)
-  @filter.add_all(part.filter)
+fn Addition.merge_into(self, edit bounds: Bounds, edit filter: Filter) {
+  match self {
+    :key(key, hash) => {
+      bounds.widen(key, key)
+      filter.add(hash)
+    }
+    :part(part) => {
+      bounds.widen(part.bounds.low, part.bounds.high)
+      filter.add_all(part.filter)
+    }
+  }
+}
+
+fn Addition.to_part(self, shape: Shape) -> Part {
+  match self {
+    :key(key, hash) => {
+      var filter = Filter.new(shape)
+      filter.add(hash)
+      Part { bounds: Bounds { low: key, high: key }, filter, count: 1 }
+    }
+    :part(part) => part.to_part()
+  }
 }
 
 // The claims are written in terms of these definitions.

@@ -8,12 +8,7 @@ part of summary
 internal fn Summary.count_expired(self, cutoff: [u8]) -> Size {
   claim result == @all_parts().size - unexpired(@all_parts(), cutoff).size
 
-  var expired: Size = 0
-  for at in 0..@part_count() {
-    if @part_at(at).bounds.are_below(cutoff) { expired += 1 }
-  }
-
-  expired
+  @count_parts(bounds => bounds.are_below(cutoff))
 }
 
 // Returns a summary of just the other parts.

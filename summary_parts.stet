@@ -14,39 +14,61 @@ pub type Part {
 type PartView { bounds: read Bounds, filter: read Filter, count: Count? }
   claim @bounds.low <= @bounds.high and @filter.has_bits_for(hash_of(@bounds.low))
 
+fn Part.view(self) -> PartView { PartView { bounds: @bounds, filter: @filter, count: @count } }
+
 fn PartView.to_part(self) -> Part { Part { bounds: @bounds, filter: @filter, count: @count } }
+
+// A lone part has the summary's own bounds and filter, so just its count is kept, and the summary
+// takes one filter's memory. A summary of no keys is stored in that way too.
+type StoredParts = lone(Count?) | several(PartList)
+
+// If the parts are in order, a key's part can be found by a binary search.
+type PartList { parts: List<Part>, is_in_order: Bool }
+  claim @is_in_order == are_in_order(@parts)
 
 // Returns copies of the parts, in the order that they were begun. A summary of no keys has none,
 // and any other that's plain has one.
 pub fn Summary.parts(self) -> List<Part> {
   claim identical(result[..], @all_parts())
 
-  List.filled_by(@part_count(), at => @part_at(at).to_part())
+  if @stored is :several(list) { return list.parts }
+  [(@last_part() else return []).to_part()]
 }
+
+fn Summary.last_part(self) -> PartView? { @part_at(try Size.of(@part_count() - 1)) }
 
 fn Summary.part_count(self) -> Size {
   claim result == @all_parts().size
 
-  if not @several.is_empty() { @several.size } else if @bounds is none { 0 } else { 1 }
+  match @stored {
+    :lone(_) => if @bounds is none { 0 } else { 1 }
+    :several(list) => list.parts.size
+  }
 }
 
 fn Summary.part_at(self, at: Size) -> PartView {
   proved require at < @part_count()
   claim identical(result.to_part(), @all_parts()[at])
 
-  if @several.get(at) is some(part) {
-    return PartView { bounds: part.bounds, filter: part.filter, count: part.count }
+  match @stored {
+    :lone(count) => PartView { bounds: @bounds else never, filter: @filter, count }
+    :several(list) => list.parts[at].view()
   }
-
-  PartView { bounds: @bounds else never, filter: @filter, count: @lone_count }
 }
 
-fn Summary.last_part(self) -> PartView? { @part_at(try Size.of(@part_count() - 1)) }
+// Returns how many parts have bounds that pass a test. This is faster than a loop over `part_at`.
+fn Summary.count_parts(self, test: fn(Bounds) -> Bool) -> Size {
+  match @stored {
+    :lone(_) => if @bounds is some(bounds) and test(bounds) { 1 } else { 0 }
+    :several(list) => list.parts.count(part => test(part.bounds))
+  }
+}
 
-// Only the last part ever changes, so only it can put the parts out of order.
-fn last_is_in_order(parts: [Part]) -> Bool {
-  [.., previous, last] = parts else return true
-  previous.bounds.are_below(last.bounds.low)
+fn Summary.of_part(take part: Part, part_size: Count?) -> Summary {
+  proved require part_size is not none or part.count is none
+
+  Part { bounds, filter, count } = take part
+  Summary { bounds, filter, part_size, stored: :lone(count) }
 }
 
 // Puts a part at the end, whole.
@@ -57,25 +79,57 @@ fn Summary.push_part(edit self, take part: Part) {
   claim identical(@all_parts(), (old self).all_parts() + [old part])
 
   if @bounds is none {
-    Part { bounds, filter, count } = take part
-    self = Summary { bounds, filter, part_size: @part_size, lone_count: count }
+    self = Summary.of_part(part, @part_size)
     return
   }
 
   // A lone part needs a filter of its own once it has a second beside it.
-  if @several.is_empty() { @several = @parts() }
+  if @stored is :lone(_) {
+    @stored = :several(PartList { parts: @parts(), is_in_order: true })
+  }
+
   widen(edit @bounds, part.bounds.low, part.bounds.high)
   @filter.add_all(part.filter)
-  @several.push(part)
-  @is_in_order = @is_in_order and last_is_in_order(@several)
+
+  :several(list) = edit @stored else never
+  list.parts.push(part)
+  update_order(list.parts, edit list.is_in_order)
+}
+
+// Has the last part take in an addition, and gives it this count.
+fn Summary.grow_last_part(edit self, added: Addition, count: Count) {
+  match edit @stored {
+    :lone(own) => own = count
+    :several(list) => {
+      edit last = list.parts[list.parts.size - 1]
+      added.merge_into(edit last.bounds, edit last.filter)
+      last.count = count
+      update_order(list.parts, edit list.is_in_order)
+    }
+  }
+
+  edit bounds = @bounds else never
+  added.merge_into(edit bounds, edit @filter)
+}
+
+// Only the last part ever changes, so only it can put the parts out of order.
+fn update_order(parts: [Part], edit is_in_order: Bool) {
+  if is_in_order and parts is [.., previous, last] {
+    is_in_order = previous.bounds.are_below(last.bounds.low)
+  }
 }
 
 // The claims are written in terms of these definitions.
 
 internal spec fn Summary.all_parts(self) -> [Part] {
-  if not @several.is_empty() { return @several }
-  bounds = @bounds else return []
-  [Part { bounds, filter: @filter, count: @lone_count }]
+  match @stored {
+    :lone(count) => if @bounds is some(bounds) {
+      [Part { bounds, filter: @filter, count }]
+    } else {
+      []
+    }
+    :several(list) => list.parts
+  }
 }
 
 spec fn any_has(parts: [Part], mark: Mark) -> Bool {

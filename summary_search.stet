@@ -8,7 +8,11 @@ pub fn Summary.may_hold(self, key: [u8]) -> Bool { @may_hold_hashed(key, hash_of
 
 // Does the same for a caller that has already hashed the key.
 internal fn Summary.may_hold_hashed(self, key: [u8], hash: u64) -> Bool {
-  @may_hold_overall(key, hash) and (@several.is_empty() or @any_part_may_hold_hashed(key, hash))
+  if not @may_hold_overall(key, hash) { return false }
+
+  // A lone part has just been tested, since it has the summary's own bounds and filter.
+  :several(list) = @stored else return true
+  list.may_hold_hashed(key, hash)
 }
 
 // Tests just the summary's own bounds and filter, which may let through more than its parts do.
@@ -27,14 +31,14 @@ fn may_hold_within(bounds: Bounds, filter: Filter, key: [u8], hash: u64) -> Bool
   bounds.low <= key <= bounds.high and filter.has_bits_for(hash)
 }
 
-fn Summary.any_part_may_hold_hashed(self, key: [u8], hash: u64) -> Bool {
-  claim result == any part in @several { part.may_hold_hashed(key, hash) }
+fn PartList.may_hold_hashed(self, key: [u8], hash: u64) -> Bool {
+  claim result == any part in @parts { part.may_hold_hashed(key, hash) }
 
-  if not @is_in_order { return @several.any(part => part.may_hold_hashed(key, hash)) }
+  if not @is_in_order { return @parts.any(part => part.may_hold_hashed(key, hash)) }
 
   // Only the first part that reaches the key can cover it.
-  at = @several.partition_point(part => part.bounds.are_below(key))
-  @several.get(at) is some(part) and part.may_hold_hashed(key, hash)
+  at = @parts.partition_point(part => part.bounds.are_below(key))
+  @parts.get(at) is some(part) and part.may_hold_hashed(key, hash)
 }
 
 // The claims are written in terms of these definitions.

@@ -8,7 +8,7 @@ internal proof fn answers_as_its_parts_do(summary: Summary) {
     summary.may_hold(key) == any_part_may_hold(summary.all_parts(), key)
   }
 
-  prove every part in summary.several { is_within(part, summary.bounds, summary.filter) } by {
+  prove every part in summary.all_parts() { is_within(part, summary.bounds, summary.filter) } by {
     marks_show_it_is_within(part, summary.bounds, summary.filter)
   }
 }
@@ -17,9 +17,9 @@ internal proof fn answers_as_its_parts_do(summary: Summary) {
 internal proof fn least_key_gets_through(summary: Summary) {
   claim if summary.bounds is some(bounds) { summary.may_hold(bounds.low) }
 
-  if summary.bounds is some(bounds) and not summary.several.is_empty() {
+  if summary.bounds is some(bounds) and summary.stored is :several(_) {
     prove summary.has(:starts_by(bounds.low))
-    if summary.several.first_where(part => part.has(:starts_by(bounds.low))) is some(lowest) {
+    if summary.all_parts().first_where(part => part.has(:starts_by(bounds.low))) is some(lowest) {
       marks_show_it_is_within(lowest, summary.bounds, summary.filter)
     }
   }
