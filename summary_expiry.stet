@@ -17,8 +17,6 @@ internal fn Summary.without_expired(self, cutoff: [u8]) -> Summary {
   claim identical(result.all_parts(), unexpired(@all_parts(), cutoff))
   claim result.only_lost_keys_below(self, cutoff)
 
-  if @count_expired(cutoff) == 0 { return self }
-
   var kept = Summary.new(@filter.shape, @part_size)
   for at in 0..@part_count() {
     invariant kept.filter.shape == @filter.shape and kept.part_size == @part_size

@@ -71,9 +71,10 @@ fn Summary.of_part(take part: Part, part_size: Count?) -> Summary {
   Summary { bounds, filter, part_size, stored: :lone(count) }
 }
 
-// Puts a part at the end, whole.
+// Puts a part at the end, whole. A plain summary can only be given its first.
 fn Summary.push_part(edit self, take part: Part) {
-  proved require part.filter.shape == @filter.shape and @part_size is not none
+  proved require part.filter.shape == @filter.shape
+  proved require @part_size is not none or (@bounds is none and part.count is none)
   claim @filter.shape == old @filter.shape and @part_size == old @part_size
   claim every mark: Mark { @has(mark) == ((old self).has(mark) or (old part).has(mark)) }
   claim identical(@all_parts(), (old self).all_parts() + [old part])
