@@ -52,12 +52,7 @@ pub fn Summary.of(shape: Shape, keys: [Text], part_size: Count? = none) -> Summa
     result.has(mark) == any key in keys { leaves(shape, key, mark) }
   }
 
-  if part_size is some(size) { return cut(shape, keys.map(key => key.bytes), size) }
-
-  var summary = Summary.new(shape)
-  for key in keys { summary.add(key) }
-
-  summary
+  summarize(shape, keys, part_size, key => key.bytes)
 }
 
 // Does the same for keys that needn't be text.
@@ -69,10 +64,15 @@ pub fn Summary.of_byte_keys(shape: Shape, keys: [List<u8>], part_size: Count? = 
     result.has(mark) == any key in keys { leaves(shape, key, mark) }
   }
 
-  if part_size is some(size) { return cut(shape, keys.map(key => key[..]), size) }
+  summarize(shape, keys, part_size, key => key[..])
+}
+
+// This reads each key where it is, so a plain summary takes no memory for a second list of them.
+fn summarize<K>(shape: Shape, keys: [K], part_size: Count?, bytes_of: fn(K) -> [u8]) -> Summary {
+  if part_size is some(size) { return cut(shape, keys.map(key => bytes_of(key)), size) }
 
   var summary = Summary.new(shape)
-  for key in keys { summary.add(key) }
+  for key in keys { summary.add(bytes_of(key)) }
 
   summary
 }
