@@ -6,7 +6,10 @@ part of summary
 import bytes { Bytes }
 import xxh
 
-data SavedSummary is Bytes { shape: Shape, bounds: Bounds?, words: List<u64> }
+// A summary is saved in one of two forms, according to whether it has a part size.
+type Saved = plain(SavedPlain) | in_parts(SavedParts)
+
+data SavedPlain is Bytes { shape: Shape, bounds: Bounds?, words: List<u64> }
 data SavedParts is Bytes { shape: Shape, part_size: Count, parts: List<SavedPart> }
 data SavedPart { bounds: Bounds, words: List<u64>, count: Count? }
 
@@ -24,13 +27,55 @@ LoadError is Shown {
   }
 }
 
-pub fn Summary.to_bytes(self) -> List<u8> {
-  if @part_size is some(part_size) {
-    with_checksum(bytes.encode(@saved_parts(part_size)), is_inverted: true)
-  } else {
-    saved = SavedSummary { shape: @filter.shape, bounds: @bounds, words: @filter.words() }
-    with_checksum(bytes.encode(saved))
+pub fn Summary.to_bytes(self) -> List<u8> { @saved().encode() }
+
+// Reads what `to_bytes` wrote for a summary of this shape, with any part size or none.
+pub fn Summary.from_bytes(shape: Shape, input: [u8]) -> Summary fails LoadError {
+  claim if succeeds { result.filter.shape == shape }
+
+  saved = Saved.decode(input) else fail :damaged
+  if saved.shape() != shape { fail :wrong_shape(saved.shape()) }
+  loaded = match take saved {
+    :plain(plain) => load_plain(plain)
+    :in_parts(parts) => load_parts(parts)
   }
+
+  loaded else fail :damaged
+}
+
+// Writes the body, and then a checksum, since one flipped bit could hide a key for good and nothing
+// else would show it. The body has no tag, so the checksum also tells the forms apart: it's the
+// body's hash for a plain summary, and that hash inverted for one in parts.
+fn Saved.encode(self) -> List<u8> {
+  var body = match self {
+    :plain(plain) => bytes.encode(plain)
+    :in_parts(parts) => bytes.encode(parts)
+  }
+
+  hash = xxh.xxh64(body)
+  body.put_le64(if self is :plain(_) { hash } else { ~hash })
+  body
+}
+
+fn Saved.decode(input: [u8]) -> Saved? {
+  checksum = try input.le64(input.size - checksum_size)
+  body = input[..input.size - checksum_size]
+  hash = xxh.xxh64(body)
+  if checksum == hash { return :plain(try bytes.try_decode<SavedPlain>(body)) }
+  if checksum == ~hash { return :in_parts(try bytes.try_decode<SavedParts>(body)) }
+  none
+}
+
+fn Saved.shape(self) -> Shape {
+  match self {
+    :plain(plain) => plain.shape
+    :in_parts(parts) => parts.shape
+  }
+}
+
+fn Summary.saved(self) -> Saved {
+  if @part_size is some(part_size) { return :in_parts(@saved_parts(part_size)) }
+  :plain(SavedPlain { shape: @filter.shape, bounds: @bounds, words: @filter.words() })
 }
 
 fn Summary.saved_parts(self, part_size: Count) -> SavedParts {
@@ -44,80 +89,52 @@ fn Summary.saved_parts(self, part_size: Count) -> SavedParts {
   SavedParts { shape: @filter.shape, part_size, parts }
 }
 
-// One flipped bit could hide a key for good, and nothing else would show it. A plain summary's
-// bytes have no tag, so an inverted checksum is what says that the body is a SavedParts.
-fn with_checksum(take body: List<u8>, is_inverted: Bool = false) -> List<u8> {
-  checksum = xxh.xxh64(body)
-  body.put_le64(if is_inverted { ~checksum } else { checksum })
-  body
-}
-
-// Reads what `to_bytes` wrote for a summary of this shape, with any part size or none.
-pub fn Summary.from_bytes(shape: Shape, input: [u8]) -> Summary fails LoadError {
-  claim if succeeds { result.filter.shape == shape }
-
-  checksum = input.le64(input.size - checksum_size) else fail :damaged
-  body = input[..input.size - checksum_size]
-  expected = xxh.xxh64(body)
-  if checksum == expected {
-    load_plain(shape, bytes.try_decode<SavedSummary>(body) else fail :damaged)
-  } else if checksum == ~expected {
-    load_parts(shape, bytes.try_decode<SavedParts>(body) else fail :damaged)
-  } else {
-    fail :damaged
-  }
-}
-
-fn load_plain(shape: Shape, take saved: SavedSummary) -> Summary fails LoadError {
-  if saved.shape != shape { fail :wrong_shape(saved.shape) }
-  filter = Filter.of_words(shape, saved.words) else fail :damaged
-  if saved.bounds is some(bounds) {
-    if not is_valid_part(bounds, filter) { fail :damaged }
-  } else if not filter.is_empty() {
-    fail :damaged  // These bits would be in no part.
+// A plain summary is loaded as its one part, if it has any keys.
+fn load_plain(take saved: SavedPlain) -> Summary? {
+  SavedPlain { shape, bounds, words } = take saved
+  if take bounds is some(known) {
+    part = try load_part(shape, SavedPart { bounds: known, words, count: none })
+    return Summary.of_part(part, none)
   }
 
-  Summary { bounds: saved.bounds, filter, part_size: none }
+  filter = try Filter.of_words(shape, words)
+  if not filter.is_empty() { return none }  // These bits would be in no part.
+  Summary { bounds: none, filter, part_size: none }
 }
 
-fn load_parts(shape: Shape, saved: SavedParts) -> Summary fails LoadError {
-  claim if succeeds { result.filter.shape == shape }
+fn load_parts(saved: SavedParts) -> Summary? {
+  claim if result is some(summary) { summary.filter.shape == saved.shape }
   claim every original: Summary {
-    if saved.describes(original) and saved.shape == shape {
-      succeeds and result.is_copy_of(original)
-    }
+    if saved.describes(original) { result is some(summary) and summary.is_copy_of(original) }
   }
 
-  if saved.shape != shape { fail :wrong_shape(saved.shape) }
-
-  var summary = Summary.new(shape, saved.part_size)
+  var summary = Summary.new(saved.shape, saved.part_size)
   for done, part in saved.parts {
-    invariant summary.filter.shape == shape and summary.part_size == saved.part_size
+    invariant summary.filter.shape == saved.shape and summary.part_size == saved.part_size
     invariant summary.all_parts().size == done
-    invariant every at in 0..done { summary.all_parts()[at].is_read_from(saved.parts[at], shape) }
+    invariant every at in 0..done {
+      summary.all_parts()[at].is_read_from(saved.parts[at], saved.shape)
+    }
 
-    summary.push_part(load_part(shape, part) else fail :damaged)
+    summary.push_part(try load_part(saved.shape, part))
   }
 
   summary
 }
 
-fn load_part(shape: Shape, saved: SavedPart) -> Part? {
+fn load_part(shape: Shape, take saved: SavedPart) -> Part? {
   claim if result is some(part) {
-    part.filter.shape == shape and part.is_read_from(saved, shape)
+    part.filter.shape == shape and part.is_read_from(old saved, shape)
   } else {
-    every original: Part { not saved.describes(original, shape) }
+    every original: Part { not (old saved).describes(original, shape) }
   }
 
-  filter = try Filter.of_words(shape, saved.words)
-  if not is_valid_part(saved.bounds, filter) { return none }
-  Part { bounds: saved.bounds, filter, count: saved.count }
-}
+  SavedPart { bounds, words, count } = take saved
+  filter = try Filter.of_words(shape, words)
 
-// Whether a part with these bounds and this filter would let its own least key through. Every part
-// has to, since the tree finds a batch to remove by looking up its least key.
-fn is_valid_part(bounds: Bounds, filter: Filter) -> Bool {
-  bounds.low <= bounds.high and filter.has_bits_for(hash_of(bounds.low))
+  // A part has to let its own least key through, since that's how the tree finds a batch to remove.
+  if bounds.low > bounds.high or not filter.has_bits_for(hash_of(bounds.low)) { return none }
+  Part { bounds, filter, count }
 }
 
 // What `to_bytes` wrote is never refused, and has the same part size and parts when it's read back.

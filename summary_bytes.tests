@@ -133,13 +133,13 @@ test "a summary of another shape is refused" {
 test "a summary that would break the index is refused, even with a good checksum" {
   full = List.filled(4, u64.max_value())
   forged = each(
-    SavedSummary { shape, bounds: Bounds { low: [2], high: [1] }, words: full },
-    SavedSummary { shape, bounds: Bounds { low: [1], high: [2] }, words: [] },
-    SavedSummary { shape, bounds: Bounds { low: [1], high: [2] }, words: full + [1] },
-    SavedSummary { shape, bounds: none, words: full },
+    SavedPlain { shape, bounds: Bounds { low: [2], high: [1] }, words: full },
+    SavedPlain { shape, bounds: Bounds { low: [1], high: [2] }, words: [] },
+    SavedPlain { shape, bounds: Bounds { low: [1], high: [2] }, words: full + [1] },
+    SavedPlain { shape, bounds: none, words: full },
   )
 
-  expect Summary.from_bytes(shape, with_checksum(bytes.encode(forged))) fails :damaged
+  expect Summary.from_bytes(shape, Saved.plain(forged).encode()) fails :damaged
 }
 
 test "a summary with a part that would break the index is refused, even with a good checksum" {
@@ -152,6 +152,5 @@ test "a summary with a part that would break the index is refused, even with a g
   )
 
   forged = SavedParts { shape, part_size: 2, parts: each([bad], [good, bad], [bad, good]) }
-  saved = with_checksum(bytes.encode(forged), is_inverted: true)
-  expect Summary.from_bytes(shape, saved) fails :damaged
+  expect Summary.from_bytes(shape, Saved.in_parts(forged).encode()) fails :damaged
 }

@@ -151,8 +151,7 @@ proof fn plain_reads_back(summary: Summary) {
 
 proof fn parts_read_back(summary: Summary, saved: SavedParts) {
   require saved.describes(summary)
-  claim Summary.from_bytes(summary.filter.shape, with_checksum(bytes.encode(saved), true))
-    .is_copy_of(summary)
+  claim Summary.from_bytes(summary.filter.shape, Saved.in_parts(saved).encode()).is_copy_of(summary)
 }
 
 // A summary whose parts are copies of another's has the same bounds, bits and answers.
