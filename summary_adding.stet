@@ -67,8 +67,8 @@ pub fn Summary.add_all(edit self, other: Summary) {
 }
 
 // Joins an addition to the last part if their counts are known and there's room, and otherwise
-// makes it a new part.
-fn Summary.add_to_parts(edit self, added: Addition, part_size: Count) {
+// makes it a new part. It's inline so that each caller's kind of addition is known.
+inline fn Summary.add_to_parts(edit self, added: Addition, part_size: Count) {
   if (@last_part()?.count, added.count()) is (some(ours), some(theirs))
       and ours + theirs <= part_size {
     @grow_last_part(added, ours + theirs)
@@ -101,7 +101,7 @@ fn Addition.merge_into(self, edit bounds: Bounds, edit filter: Filter) {
   }
 }
 
-fn Addition.to_part(self, shape: Shape) -> Part {
+inline fn Addition.to_part(self, shape: Shape) -> Part {
   match self {
     :key(key, hash) => {
       var filter = Filter.new(shape)

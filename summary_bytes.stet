@@ -122,7 +122,7 @@ fn load_parts(saved: SavedParts) -> Summary? {
   summary
 }
 
-fn load_part(shape: Shape, take saved: SavedPart) -> Part? {
+inline fn load_part(shape: Shape, take saved: SavedPart) -> Part? {
   claim if result is some(part) {
     part.filter.shape == shape and part.is_read_from(old saved, shape)
   } else {
