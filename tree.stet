@@ -1,19 +1,15 @@
 // A balanced tree with batches at its leaves, in which each branch summarizes all that's below it.
-// It splits and merges as a B-tree does, but a branch's children are in no order.
+// It splits and merges as a B-tree does, but a branch's children are in no order. The guesses at
+// where a batch belongs are in tree_placing.stet, and the claims' terms are in tree_terms.stet.
 
-part proofs/tree
+part tree_placing, tree_terms, proofs/tree
 
 import ./filter { Shape, hash_of }
-import ./similarity { Distance, distance }
 import ./summary { Mark, Part, Summary, least_key_gets_through, more_marks_lose_no_key }
 
 // A wider branch would fill its filter sooner, and narrower ones would need more filters.
 const min_children = 3
 const max_children = 8
-
-// Placing a newcomer tests at most this many summaries for each key that it looks for in a branch.
-// Otherwise, filling a saturated tree would take time that grew with the square of its size.
-const max_probes = 256
 
 // These never refuse anything. An index's Map has room for fewer than 2^32 batches, which need at
 // most 20 levels, and `insert` wants one to spare.
@@ -61,7 +57,7 @@ pub fn Tree.insert(edit self, take batch: Frozen<Batch>) {
     @count(other) == (old self).count(other) + one_if_same(old batch.value, other)
   }
 
-  // Probes wouldn't limit the work if one could read through a batch's parts.
+  // Placing a batch never tests a key against another's parts, of which there may be any number.
   claim Part.may_hold_hashed never called
 
   @root.insert(batch)
@@ -271,54 +267,6 @@ fn merge(edit siblings: List<Node>, at: Size) {
   adopt(edit siblings, merged)
 }
 
-// Returns the position of the node that a newcomer fits best.
-fn nearest(nodes: [Node], newcomer: Summary) -> Size {
-  require nodes.size > 0
-  claim result < nodes.size
-
-  nodes.find_min_by(node => node.distance_to(newcomer)) else never
-}
-
-// A saturated filter can't show which keys it shares. But the newcomer's bounds are two of its
-// keys, so a branch also counts as near if either leads to a batch in it that's like the newcomer.
-fn Node.distance_to(self, newcomer: Summary) -> Distance {
-  whole = distance(@summary(), newcomer)
-  if not whole.shares_keys() and self is :branch(branch) and newcomer.bounds is some(bounds) {
-    for key in [bounds.low[..], bounds.high[..]] {
-      hash = hash_of(key)
-      if not branch.summary.may_hold_overall(key, hash) { continue }
-      var probes: Size = max_probes
-      batch = branch.first_candidate(key, hash, edit probes) else continue
-      own = distance(batch.summary, newcomer)
-      if own.shares_many_keys() { return own }
-    }
-  }
-
-  whole
-}
-
-// Returns the first batch below this branch whose overall bounds and filter let the key through,
-// since those are all that `distance` compares. Each child that's tested uses up a probe, and it
-// gives up when there are none left.
-fn Branch.first_candidate(self, key: [u8], hash: u64, edit probes: Size) -> Frozen<Batch>? {
-  decreases @height
-
-  for child in @children {
-    if probes == 0 { return none }
-    probes -= 1
-    if not child.summary().may_hold_overall(key, hash) { continue }
-    match child {
-      :leaf(batch) => return batch
-      :branch(branch) => {
-        if branch.height >= @height { never }
-        if branch.first_candidate(key, hash, edit probes) is some(batch) { return batch }
-      }
-    }
-  }
-
-  none
-}
-
 fn take_branch(edit nodes: List<Node>, at: Size) -> Branch {
   require at < nodes.size
   proved require nodes[at] is :branch(_)
@@ -352,126 +300,4 @@ fn adopt(edit siblings: List<Node>, take branch: Branch) {
   (first, second) = split(children)
   siblings.push(:branch(Branch.over(first, summary.filter.shape, height)))
   siblings.push(:branch(Branch.over(second, summary.filter.shape, height)))
-}
-
-// Divides nodes into two groups of similar ones. It chains each node to the one that's most like
-// it, starting from the lowest, and cuts the weakest link that leaves both groups a valid size.
-fn split(take nodes: List<Node>) -> (List<Node>, List<Node>) {
-  require max_children < nodes.size <= 2 * max_children
-  claim is_permutation(result.0 + result.1, old nodes)
-  claim min_children <= result.0.size <= max_children
-    and min_children <= result.1.size <= max_children
-
-  var chain: List<Node> = [nodes.remove(lowest(nodes))], links = List<Distance>()
-  while not nodes.is_empty() {
-    invariant is_permutation(chain + nodes, old nodes) and chain.size == links.size + 1
-
-    distances = nodes.map(node => distance(chain[chain.size - 1].summary(), node.summary()))
-    next = distances.find_min_by(link => link) else never
-    links.push(distances[next])
-    chain.push(nodes.remove(next))
-  }
-
-  fewest = max(min_children, chain.size - max_children)
-  cut = links[fewest - 1..chain.size - fewest].find_max_by(link => link) else never
-  second = chain.split_off(fewest + cut)
-  (chain, second)
-}
-
-fn lowest(nodes: [Node]) -> Size {
-  require nodes.size > 0
-  claim result < nodes.size
-
-  nodes.find_min_by(node => node.summary().bounds?.low else []) else never
-}
-
-// The claims are written in terms of these definitions.
-
-// How many times a batch is in the tree.
-pub spec fn Tree.count(self, batch: Batch) -> Int { count_in(@root.children, batch) }
-
-pub spec fn count_in(nodes: [Node], batch: Batch) -> Int {
-  claim result >= 0
-
-  nodes.sum(node => node.count(batch))
-}
-
-spec fn Node.count(self, batch: Batch) -> Int {
-  claim result >= 0
-
-  match self {
-    :leaf(own) => one_if_same(own.value, batch)
-    :branch(branch) => branch.children.sum(child => child.count(batch))
-  }
-}
-
-// All the batches that are in or below these nodes.
-pub spec fn batches_in(nodes: [Node]) -> [Batch] { nodes.flat_map(node => node.batches()) }
-
-pub spec fn Node.batches(self) -> [Batch] {
-  match self {
-    :leaf(own) => [own.value]
-    :branch(branch) => branch.children.flat_map(child => child.batches())
-  }
-}
-
-// How many branches and batches there are from here down.
-pub spec fn Branch.node_count(self) -> Int {
-  claim result >= 1
-
-  1 + @children.sum(child => child.node_count())
-}
-
-pub spec fn Node.node_count(self) -> Int {
-  claim result >= 1
-
-  match self {
-    :leaf(_) => 1
-    :branch(branch) => branch.node_count()
-  }
-}
-
-// A lookup tests a branch's summary, and then its children's unless that ruled the key out. The
-// key's size is tested for the reason given at `Part.may_hold_any_size`.
-pub spec fn Branch.tests_for(self, key: [u8], hash: u64) -> Int {
-  claim 1 <= result <= @node_count()
-
-  if key.size <= Size.max_items() and @summary.may_hold_hashed(key, hash) {
-    1 + @children.sum(child => child.tests_for(key, hash))
-  } else {
-    1
-  }
-}
-
-spec fn Node.tests_for(self, key: [u8], hash: u64) -> Int {
-  claim 1 <= result <= @node_count()
-
-  match self {
-    :leaf(_) => 1
-    :branch(branch) => branch.tests_for(key, hash)
-  }
-}
-
-pub spec fn copies(batches: [Frozen<Batch>], batch: Batch) -> Int {
-  batches.sum(each => one_if_same(each.value, batch))
-}
-
-pub spec fn one_if_same(a: Batch, b: Batch) -> Int {
-  if identical(a, b) { 1 } else { 0 }
-}
-
-spec fn any_has(nodes: [Node], mark: Mark) -> Bool {
-  any node in nodes { node.summary().has(mark) }
-}
-
-// Whether nodes can share a parent: they have one shape and one height, and each that's a branch
-// has neither too few children nor too many.
-spec fn are_siblings(nodes: [Node], shape: Shape, height: Int) -> Bool {
-  every node in nodes {
-    node.summary().filter.shape == shape and match node {
-      :leaf(_) => height == 0
-      :branch(branch) =>
-        branch.height == height and min_children <= branch.children.size <= max_children
-    }
-  }
 }
