@@ -69,6 +69,21 @@ pub fn Summary.add_all(edit self, other: Summary) {
 // Joins an addition to the last part if their counts are known and there's room, and otherwise
 // makes it a new part. It's inline so that each caller's kind of addition is known.
 inline fn Summary.add_to_parts(edit self, added: Addition, part_size: Count) {
+  proved require added.suits(@filter.shape) and @part_size is not none
+  proved require if added is :key(key, _) and @all_parts().last() is some(last) {
+    not last.may_hold(key)
+  }
+
+  claim @filter.shape == old @filter.shape and @part_size == old @part_size
+  claim every mark: Mark {
+    @has(mark) == ((old self).has(mark) or added.has(@filter.shape, mark))
+  }
+
+  claim match added {
+    :key(key, _) => took_key((old self).all_parts(), @all_parts(), key, part_size)
+    :part(part) => took_in((old self).all_parts(), @all_parts(), part.to_part(), part_size)
+  }
+
   if (@last_part()?.count, added.count()) is (some(ours), some(theirs))
       and ours + theirs <= part_size {
     @grow_last_part(added, ours + theirs)
@@ -89,6 +104,16 @@ fn Addition.count(self) -> Count? {
 }
 
 fn Addition.merge_into(self, edit bounds: Bounds, edit filter: Filter) {
+  proved require @suits(filter.shape)
+  proved require bounds.low <= bounds.high and filter.has_bits_for(hash_of(bounds.low))
+  claim bounds.low <= bounds.high and filter.has_bits_for(hash_of(bounds.low))
+  claim filter.shape == (old filter).shape
+  claim if self is :key(key, hash) { may_hold_within(bounds, filter, key, hash) }
+  claim every mark: Mark {
+    has_mark(bounds, filter, mark)
+      == (has_mark(old bounds, old filter, mark) or @has(filter.shape, mark))
+  }
+
   match self {
     :key(key, hash) => {
       bounds.widen(key, key)
@@ -102,6 +127,11 @@ fn Addition.merge_into(self, edit bounds: Bounds, edit filter: Filter) {
 }
 
 inline fn Addition.to_part(self, shape: Shape) -> Part {
+  proved require @suits(shape)
+  claim result.filter.shape == shape and result.count == @count()
+  claim if self is :key(key, _) { result.may_hold(key) }
+  claim every mark: Mark { result.has(mark) == @has(shape, mark) }
+
   match self {
     :key(key, hash) => {
       var filter = Filter.new(shape)
@@ -113,6 +143,21 @@ inline fn Addition.to_part(self, shape: Shape) -> Part {
 }
 
 // The claims are written in terms of these definitions.
+
+// Whether it can be added to a summary of this shape.
+spec fn Addition.suits(self, shape: Shape) -> Bool {
+  match self {
+    :key(key, hash) => hash == hash_of(key)
+    :part(part) => part.filter.shape == shape
+  }
+}
+
+spec fn Addition.has(self, shape: Shape, mark: Mark) -> Bool {
+  match self {
+    :key(key, _) => leaves(shape, key, mark)
+    :part(part) => has_mark(part.bounds, part.filter, mark)
+  }
+}
 
 // Whether each part is within the part size, unless it's one that already existed.
 internal spec fn none_grew_past(part_size: Int, existing: [Part], parts: [Part]) -> Bool {

@@ -99,6 +99,14 @@ fn Summary.push_part(edit self, take part: Part) {
 
 // Has the last part take in an addition, and gives it this count.
 fn Summary.grow_last_part(edit self, added: Addition, count: Count) {
+  proved require added.suits(@filter.shape) and @part_size is not none and @bounds is not none
+  claim @filter.shape == old @filter.shape and @part_size == old @part_size
+  claim every mark: Mark {
+    @has(mark) == ((old self).has(mark) or added.has(@filter.shape, mark))
+  }
+
+  claim last_grew((old self).all_parts(), @all_parts(), added, count)
+
   match edit @stored {
     :lone(own) => own = count
     :several(list) => {
@@ -149,4 +157,18 @@ internal spec fn are_cut(parts: [Part], part_size: Int) -> Bool {
   are_in_order(parts) and every at, part in parts {
     part.count is some(count) and (count == part_size or at == parts.size - 1 and count < part_size)
   }
+}
+
+// Whether the last part took in an addition and was given this count, and no other changed.
+spec fn last_grew(before: [Part], after: [Part], added: Addition, count: Int) -> Bool {
+  (some(was), some(last)) = (before.last(), after.last()) else return false
+  after.size == before.size
+    and identical(after[..after.size - 1], before[..before.size - 1])
+    and last.filter.shape == was.filter.shape
+    and last.count is some(own)
+    and own == count
+    and (if added is :key(key, _) { last.may_hold_any_size(key) })
+    and every mark: Mark {
+      last.has(mark) == (was.has(mark) or added.has(was.filter.shape, mark))
+    }
 }
