@@ -17,7 +17,7 @@ pub fn Summary.add(edit self, key: [u8]) {
 
   if @part_size is some(part_size) {
     hash = hash_of(key)
-    if not (@last_part() is some(last) and may_hold_within(last.bounds, last.filter, key, hash)) {
+    if not (@last_part() is some(last) and last.may_hold_hashed(key, hash)) {
       @add_to_parts(:key(key, hash), part_size)
     }
 
@@ -108,7 +108,10 @@ fn Addition.merge_into(self, edit bounds: Bounds, edit filter: Filter) {
   proved require bounds.low <= bounds.high and filter.has_bits_for(hash_of(bounds.low))
   claim bounds.low <= bounds.high and filter.has_bits_for(hash_of(bounds.low))
   claim filter.shape == (old filter).shape
-  claim if self is :key(key, hash) { may_hold_within(bounds, filter, key, hash) }
+  claim if self is :key(key, hash) {
+    bounds.low <= key <= bounds.high and filter.has_bits_for(hash)
+  }
+
   claim every mark: Mark {
     has_mark(bounds, filter, mark)
       == (has_mark(old bounds, old filter, mark) or @has(filter.shape, mark))

@@ -11,7 +11,7 @@ pub type Part {
   claim @bounds.low <= @bounds.high and @filter.has_bits_for(hash_of(@bounds.low))
 
 // A part that's borrowed from a summary. It reads the same, however the part is stored.
-type PartView { bounds: read Bounds, filter: read Filter, count: Count? }
+internal type PartView { bounds: read Bounds, filter: read Filter, count: Count? }
   claim @bounds.low <= @bounds.high and @filter.has_bits_for(hash_of(@bounds.low))
 
 fn Part.view(self) -> PartView { PartView { bounds: @bounds, filter: @filter, count: @count } }

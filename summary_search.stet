@@ -17,28 +17,26 @@ internal fn Summary.may_hold_hashed(self, key: [u8], hash: u64) -> Bool {
 
 // Tests just the summary's own bounds and filter, which may let through more than its parts do.
 internal fn Summary.may_hold_overall(self, key: [u8], hash: u64) -> Bool {
-  @bounds is some(bounds) and may_hold_within(bounds, @filter, key, hash)
+  @bounds is some(bounds) and bounds.low <= key <= bounds.high and @filter.has_bits_for(hash)
 }
 
 // Returns false only if the key isn't in this part.
-pub fn Part.may_hold(self, key: [u8]) -> Bool { @may_hold_hashed(key, hash_of(key)) }
+pub fn Part.may_hold(self, key: [u8]) -> Bool { @view().may_hold_hashed(key, hash_of(key)) }
 
-fn Part.may_hold_hashed(self, key: [u8], hash: u64) -> Bool {
-  may_hold_within(@bounds, @filter, key, hash)
-}
-
-fn may_hold_within(bounds: Bounds, filter: Filter, key: [u8], hash: u64) -> Bool {
-  bounds.low <= key <= bounds.high and filter.has_bits_for(hash)
+fn PartView.may_hold_hashed(self, key: [u8], hash: u64) -> Bool {
+  @bounds.low <= key <= @bounds.high and @filter.has_bits_for(hash)
 }
 
 fn PartList.may_hold_hashed(self, key: [u8], hash: u64) -> Bool {
-  claim result == any part in @parts { part.may_hold_hashed(key, hash) }
+  claim result == any part in @parts { part.view().may_hold_hashed(key, hash) }
 
-  if not @is_in_order { return @parts.any(part => part.may_hold_hashed(key, hash)) }
+  if not @is_in_order {
+    return @parts.any(part => part.view().may_hold_hashed(key, hash))
+  }
 
   // Only the first part that reaches the key can cover it.
   at = @parts.partition_point(part => part.bounds.are_below(key))
-  @parts.get(at) is some(part) and part.may_hold_hashed(key, hash)
+  @parts.get(at) is some(part) and part.view().may_hold_hashed(key, hash)
 }
 
 // The claims are written in terms of these definitions.

@@ -5,7 +5,7 @@
 part tree_placing, tree_terms, proofs/tree
 
 import ./filter { Shape, hash_of }
-import ./summary { Mark, Part, Summary, least_key_gets_through, more_marks_lose_no_key }
+import ./summary { Mark, PartView, Summary, least_key_gets_through, more_marks_lose_no_key }
 
 // A wider branch would fill its filter sooner, and narrower ones would need more filters.
 const min_children = 3
@@ -58,7 +58,7 @@ pub fn Tree.insert(edit self, take batch: Frozen<Batch>) {
   }
 
   // Placing a batch never tests a key against another's parts, of which there may be any number.
-  claim Part.may_hold_hashed never called
+  claim PartView.may_hold_hashed never called
 
   @root.insert(batch)
   if @root.children.size <= max_children { return }
