@@ -4,7 +4,7 @@ part proofs/report
 
 import ./filter { Filter }
 import ./summary { Bounds, Summary }
-import ./tree { Batch, Branch, Node, Tree, batches_in, max_batches, max_height }
+import ./tree { Batch, Branch, Node, Tree, batches_in, limit_recursion, max_batches, max_height }
 
 pub data Report {
   // How many branches there are in all, and on the way from the root to each batch.
@@ -112,7 +112,7 @@ fn Report.add(edit self, branch: Branch, depth: Size, threshold: F64) {
         @saturated_batches.push(batch.name)
       }
       :branch(below) => {
-        if below.height >= branch.height { never }
+        limit_recursion(below, branch.height)
         @add(below, depth + 1, threshold)
       }
     }
@@ -138,7 +138,7 @@ fn add_names(branch: Branch, edit names: List<Text>) {
     match child {
       :leaf(batch) => names.push(batch.name)
       :branch(below) => {
-        if below.height >= branch.height { never }
+        limit_recursion(below, branch.height)
         add_names(below, edit names)
       }
     }

@@ -16,8 +16,6 @@ const max_children = 8
 pub const max_batches = 1 << 32
 pub const max_height = 21
 
-// Each recursion down the tree tests that the height falls. That's proved never to fail, but it's
-// how the compiler, which doesn't read `are_siblings` for this, sees that the stack can't run out.
 pub type Height = Int where 1 <= it <= max_height
 
 pub data Batch { name: Text, summary: Summary }
@@ -131,13 +129,20 @@ pub fn Branch.search(self, key: [u8], hash: u64, edit found: List<Frozen<Batch>>
         1
       }
       :branch(branch) => {
-        if branch.height >= @height { never }
+        limit_recursion(branch, @height)
         branch.search(key, hash, edit found)
       }
     }
   }
 
   tested
+}
+
+// Each recursion down the tree calls this before it enters a child. It's proved never to fail, but
+// don't remove it. The compiler doesn't read `are_siblings` when it limits a recursion's depth, so
+// this is how it sees that the height falls, and that the stack can't run out.
+pub fn limit_recursion(child: Branch, parent_height: Height) {
+  require child.height < parent_height
 }
 
 pub fn Node.summary(self) -> read Summary {
@@ -188,7 +193,7 @@ fn Branch.insert(edit self, take batch: Frozen<Batch>) {
   if @height == 1 { return @children.push(:leaf(batch)) }
 
   var child = take_branch(edit @children, nearest(@children, batch.summary))
-  if child.height >= @height { never }
+  limit_recursion(child, @height)
   child.insert(batch)
   adopt(edit @children, child)
 }
@@ -230,7 +235,7 @@ fn Branch.remove(edit self, name: Str, key: [u8], hash: u64) -> Frozen<Batch>? {
     removed = match edit @children[at] {
       :leaf(batch) => if batch.name == name { some(copy batch) } else { none }
       :branch(child) => {
-        if child.height >= @height { never }
+        limit_recursion(child, @height)
         child.remove(name, key, hash)
       }
     }

@@ -48,7 +48,7 @@ fn Branch.first_candidate(self, key: [u8], hash: u64, edit probes: Size) -> Froz
     match child {
       :leaf(batch) => return batch
       :branch(branch) => {
-        if branch.height >= @height { never }
+        limit_recursion(branch, @height)
         if branch.first_candidate(key, hash, edit probes) is some(batch) { return batch }
       }
     }
