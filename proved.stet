@@ -1,5 +1,8 @@
-// The spec's rules, stated about the package as a whole. This file is only here for its proofs, and
-// the package's users can't import it.
+// The rules in NOTES.md, in their order there. Each heading names any claims elsewhere that prove
+// its rule, and is followed by those that span several calls or restate a type's claim. This file
+// is only here for its proofs, and the package's users can't import it.
+
+part proofs/proved
 
 import ./bloomtree { Count, Index, Shape, Summary }
 import ./filter { hash_of }
@@ -8,11 +11,8 @@ import ./summary {
 }
 import ./tree { Branch, Tree }
 
-pub type Change =
-  | put(Text, List<Text>)
-  | put_summary(Text, Summary)
-  | remove(Text)
-  | expire(Text, List<u8>)
+// Rule 1: No key is lost.
+// See also `Summary.add` and `Summary.add_all`, `reads_back` for saving, and rule 9 for expiry.
 
 // A batch that holds the key is among the candidates, whatever is then done to other batches.
 pub fn holder_is_found(
@@ -51,191 +51,14 @@ pub fn saved_holder_is_found(
   index.candidates(keys[at]).has(name)
 }
 
-// Combining two summaries loses no key of either.
-pub fn combining_keeps_keys(first: Summary, second: Summary, key: List<u8>) -> Bool {
-  require first.filter.shape == second.filter.shape
-  require first.may_hold(key) or second.may_hold(key)
-  claim result
-
-  var both = copy first
-  both.add_all(second)
-  both.may_hold(key)
-}
-
-// Saving any summary and reading it back doesn't change which keys it lets through.
-pub proof fn saving_changes_no_answer(summary: Summary, key: [u8]) {
-  claim Summary.from_bytes(summary.filter.shape, summary.to_bytes()).may_hold(key)
-    == summary.may_hold(key)
-
-  reads_back(summary)
-}
+// Rule 2: The candidates are exact.
+// `Index.candidates` claims that. These say which keys a batch's own summary lets through.
 
 // A summary lets a key through exactly if one of the parts that a user can read does.
 pub proof fn parts_decide(summary: Summary, key: List<u8>) {
   claim summary.may_hold(key) == any part in summary.parts() { part.may_hold(key) }
 
   answers_as_its_parts_do(summary)
-}
-
-// Its own bounds and filter are the union of those parts'.
-pub proof fn is_the_union_of_its_parts(summary: Summary) {
-  claim every mark: Mark {
-    summary.has(mark) == any part in summary.parts() { part.has(mark) }
-  }
-}
-
-pub type Step = add(List<u8>) | combine(Summary) | reload | expire(List<u8>)
-
-// However a summary is cut, added to, combined, saved or expired, it lets through no key that a
-// plain one wouldn't, if that was given the same keys and cutoffs.
-pub fn parts_add_no_candidate(
-  shape: Shape,
-  keys: [List<u8>],
-  part_size: Count,
-  steps: [Step],
-  key: List<u8>,
-) -> Bool {
-  require every step in steps {
-    if step is :combine(other) { other.filter.shape == shape }
-  }
-
-  claim succeeds and result
-
-  var in_parts = Summary.of_byte_keys(shape, keys, part_size)
-  var plain = Summary.of_byte_keys(shape, keys)
-  for step in steps {
-    // The plain one's bounds and bits cover the other's, and parts can only rule more keys out.
-    invariant every mark: Mark {
-      if in_parts.has(mark) { plain.has(mark) }
-    }
-
-    match step {
-      :add(added) => {
-        in_parts.add(added)
-        plain.add(added)
-      }
-      :combine(other) => {
-        in_parts.add_all(other)
-        plain.add_all(other)
-      }
-      :reload => reload(edit in_parts)
-      :expire(cutoff) => expire_both(edit in_parts, edit plain, cutoff)
-    }
-  }
-
-  proof more_marks_lose_no_key(plain, in_parts, key, hash_of(key))
-  plain.may_hold(key) or not in_parts.may_hold(key)
-}
-
-fn reload(edit summary: Summary) {
-  claim succeeds and summary.filter.shape == (old summary).filter.shape
-  claim every mark: Mark { summary.has(mark) == (old summary).has(mark) }
-
-  proof reads_back(summary)
-  saved = summary.to_bytes()
-  summary = Summary.from_bytes(summary.filter.shape, saved)
-}
-
-// A plain summary only expires if all its keys are old, and then so are all of the other's parts.
-fn expire_both(edit in_parts: Summary, edit plain: Summary, cutoff: List<u8>) {
-  proved require plain.part_size is none
-  proved require every mark: Mark {
-    if in_parts.has(mark) { plain.has(mark) }
-  }
-
-  claim in_parts.filter.shape == (old in_parts).filter.shape
-  claim plain.filter.shape == (old plain).filter.shape and plain.part_size is none
-  claim every mark: Mark {
-    if in_parts.has(mark) { plain.has(mark) }
-  }
-
-  proof is_the_union_of_its_parts(in_parts)
-  prove if in_parts.has(:reaches(cutoff)) { plain.has(:reaches(cutoff)) }
-  in_parts = in_parts.without_expired(cutoff)
-  plain = plain.without_expired(cutoff)
-  proof is_the_union_of_its_parts(in_parts)
-}
-
-// Adding a key takes no part past the part size. `Summary.add_all` claims the same for itself.
-pub fn add_within_part_size(edit summary: Summary, key: [u8]) {
-  claim if summary.part_size is some(size) {
-    none_grew_past(size, (old summary).all_parts(), summary.all_parts())
-  }
-
-  summary.add(key)
-}
-
-// Expiring hides no batch from a key that the user kept, and adds no candidate for any key.
-pub fn expire_only_old_keys(
-  edit index: Index,
-  name: Text,
-  cutoff: [u8],
-  key: List<u8>,
-  batch: Text,
-) {
-  claim if (old index).candidates(key).has(batch) and (key >= cutoff or batch != name) {
-    index.candidates(key).has(batch)
-  }
-
-  claim if index.candidates(key).has(batch) { (old index).candidates(key).has(batch) }
-
-  index.expire(name, cutoff)
-}
-
-// Expiring a batch again with the same cutoff drops nothing and changes nothing. This returns the
-// index after each call, and what the second one dropped.
-pub fn expire_again(take index: Index, name: Text, cutoff: [u8]) -> (Index, Index, Size?) {
-  claim identical(result.0, result.1)
-  claim result.2 == if (old index).summary(name) is none { none } else { some(0) }
-
-  index.expire(name, cutoff)
-  once = copy index
-  dropped = index.expire(name, cutoff)
-  (once, index, dropped)
-}
-
-// A batch that was removed is never a candidate, whatever is then done to other batches.
-pub fn removed_stays_gone(edit index: Index, name: Text, key: [u8], later: [Change]) -> Bool {
-  claim result
-
-  index.remove(name)
-  change_others(edit index, name, later)
-  not index.candidates(key).has(name)
-}
-
-fn change_others(edit index: Index, name: Text, changes: [Change]) {
-  claim identical(index.summary(name), (old index).summary(name))
-
-  for change in changes {
-    match change {
-      :put(other, keys) => if other != name { index.put(other, keys) }
-      :put_summary(other, summary) => if other != name {
-        index.put_summary(other, summary) catch _ {}
-      }
-      :remove(other) => if other != name { index.remove(other) }
-      :expire(other, cutoff) => if other != name { index.expire(other, cutoff) }
-    }
-  }
-}
-
-// In any branch that can exist, a bit is set exactly if it's set in one of the children.
-pub proof fn filter_is_the_union(parent: Branch, bit: Int) {
-  claim parent.summary.filter.has_bit(bit)
-    == any child in parent.children { child.summary().filter.has_bit(bit) }
-
-  prove parent.summary.has(:bit(bit))
-    == any child in parent.children { child.summary().has(:bit(bit)) }
-}
-
-// The README's numbers are written out here, so that the tree's constants can't drift from them.
-pub proof fn is_balanced(tree: Tree, parent: Branch) {
-  claim tree.root.children.size <= 8
-  claim every child in parent.children {
-    match child {
-      :leaf(_) => parent.height == 1
-      :branch(below) => below.height == parent.height - 1 and 3 <= below.children.size <= 8
-    }
-  }
 }
 
 // A batch's bounds are no wider than its keys: they're the least of them and the greatest.
@@ -289,15 +112,141 @@ pub proof fn few_keys_set_few_bits(shape: Shape, keys: [Text], part_size: Count?
   }
 }
 
-spec fn all_positions(shape: Shape, keys: [Text]) -> [Int] {
-  claim result.size == shape.hashes * keys.size
-  claim every key in keys {
-    every bit: Int {
-      if shape.sets(hash_of(key), bit) { result.has(bit) }
+// Rule 3: Each parent is a union.
+// These follow from the claims on `Branch` and `Summary`.
+
+// In any branch that can exist, a bit is set exactly if it's set in one of the children.
+pub proof fn filter_is_the_union(parent: Branch, bit: Int) {
+  claim parent.summary.filter.has_bit(bit)
+    == any child in parent.children { child.summary().filter.has_bit(bit) }
+
+  prove parent.summary.has(:bit(bit))
+    == any child in parent.children { child.summary().has(:bit(bit)) }
+}
+
+// A summary's own bounds and filter are the union of those of the parts that a user can read.
+pub proof fn is_the_union_of_its_parts(summary: Summary) {
+  claim every mark: Mark {
+    summary.has(mark) == any part in summary.parts() { part.has(mark) }
+  }
+}
+
+// Rule 4: A change touches one batch.
+// Each of the index's changes claims `only_differs_in`, and `Tree.insert` that it tests no part.
+
+// A batch that was removed is never a candidate, whatever is then done to other batches.
+pub fn removed_stays_gone(edit index: Index, name: Text, key: [u8], later: [Change]) -> Bool {
+  claim result
+
+  index.remove(name)
+  change_others(edit index, name, later)
+  not index.candidates(key).has(name)
+}
+
+// Rule 5: The tree stays balanced.
+// See also `Index.report`, which limits the height by the number of batches.
+
+// The README's numbers are written out here, so that the tree's constants can't drift from them.
+pub proof fn is_balanced(tree: Tree, parent: Branch) {
+  claim tree.root.children.size <= 8
+  claim every child in parent.children {
+    match child {
+      :leaf(_) => parent.height == 1
+      :branch(below) => below.height == parent.height - 1 and 3 <= below.children.size <= 8
+    }
+  }
+}
+
+// Rule 6: The report is exact.
+// `Index.report` claims all of this.
+
+// Rule 7: Parts never add a candidate.
+
+// However a summary is cut, added to, combined, saved or expired, it lets through no key that a
+// plain one wouldn't, if that was given the same keys and cutoffs.
+pub fn parts_add_no_candidate(
+  shape: Shape,
+  keys: [List<u8>],
+  part_size: Count,
+  steps: [Step],
+  key: List<u8>,
+) -> Bool {
+  require every step in steps {
+    if step is :combine(other) { other.filter.shape == shape }
+  }
+
+  claim succeeds and result
+
+  var in_parts = Summary.of_byte_keys(shape, keys, part_size)
+  var plain = Summary.of_byte_keys(shape, keys)
+  for step in steps {
+    // The plain one's bounds and bits cover the other's, and parts can only rule more keys out.
+    invariant every mark: Mark {
+      if in_parts.has(mark) { plain.has(mark) }
+    }
+
+    match step {
+      :add(added) => {
+        in_parts.add(added)
+        plain.add(added)
+      }
+      :combine(other) => {
+        in_parts.add_all(other)
+        plain.add_all(other)
+      }
+      :reload => reload(edit in_parts)
+      :expire(cutoff) => expire_both(edit in_parts, edit plain, cutoff)
     }
   }
 
-  last = keys.last() else return []
-  all_positions(shape, keys[..keys.size - 1])
-    + range_list(0, shape.hashes).map(nth => shape.position(hash_of(last), nth))
+  proof more_marks_lose_no_key(plain, in_parts, key, hash_of(key))
+  plain.may_hold(key) or not in_parts.may_hold(key)
 }
+
+// Rule 8: Parts keep to the part size.
+// See also `Summary.add_all`, and `Summary.of` and `of_byte_keys` for keys given all at once.
+
+// Adding a key takes no part past the part size.
+pub fn add_within_part_size(edit summary: Summary, key: [u8]) {
+  claim if summary.part_size is some(size) {
+    none_grew_past(size, (old summary).all_parts(), summary.all_parts())
+  }
+
+  summary.add(key)
+}
+
+// Rule 9: Expiring only takes away, once.
+// See also `Index.expire`, which says just which parts it drops.
+
+// Expiring hides no batch from a key that the user kept, and adds no candidate for any key.
+pub fn expire_only_old_keys(
+  edit index: Index,
+  name: Text,
+  cutoff: [u8],
+  key: List<u8>,
+  batch: Text,
+) {
+  claim if (old index).candidates(key).has(batch) and (key >= cutoff or batch != name) {
+    index.candidates(key).has(batch)
+  }
+
+  claim if index.candidates(key).has(batch) { (old index).candidates(key).has(batch) }
+
+  index.expire(name, cutoff)
+}
+
+// Expiring a batch again with the same cutoff drops nothing and changes nothing. This returns the
+// index after each call, and what the second one dropped.
+pub fn expire_again(take index: Index, name: Text, cutoff: [u8]) -> (Index, Index, Size?) {
+  claim identical(result.0, result.1)
+  claim result.2 == if (old index).summary(name) is none { none } else { some(0) }
+
+  index.expire(name, cutoff)
+  once = copy index
+  dropped = index.expire(name, cutoff)
+  (once, index, dropped)
+}
+
+// Rule 10: Parts in order are searched quickly.
+// `PartList` claims to know whether they're in order. The time is only tested, in
+// summary_search.tests.
