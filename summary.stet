@@ -1,4 +1,5 @@
-// All that's kept of a set of keys: its bounds, its filter and its parts.
+// All that's kept of a set of keys: its bounds, its filter and its parts. This file has the type
+// and makes one from keys, and each summary_ file does one other job.
 
 part summary_parts, summary_adding, summary_search, summary_rate, summary_expiry, summary_bytes
 part proofs/summary

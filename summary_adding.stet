@@ -103,6 +103,7 @@ fn Addition.count(self) -> Count? {
   }
 }
 
+// Widens the bounds and sets the bits, so that they cover this addition too.
 fn Addition.merge_into(self, edit bounds: Bounds, edit filter: Filter) {
   proved require @suits(filter.shape)
   proved require bounds.low <= bounds.high and filter.has_bits_for(hash_of(bounds.low))

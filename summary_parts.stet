@@ -1,4 +1,6 @@
-// Stores a summary's parts, which keep a large batch from saturating its one filter.
+// Stores a summary's parts, which keep a large batch from saturating its one filter. Other code
+// reads them through `PartView`, and changes them by `push_part` and `grow_last_part`. Only the
+// search looks at how they're stored.
 
 part of summary
 
@@ -32,7 +34,7 @@ pub fn Summary.parts(self) -> List<Part> {
   claim identical(result[..], @all_parts())
 
   if @stored is :several(list) { return list.parts }
-  [(@last_part() else return []).to_part()]
+  if @last_part() is some(lone) { [lone.to_part()] } else { [] }
 }
 
 fn Summary.last_part(self) -> PartView? { @part_at(try Size.of(@part_count() - 1)) }
@@ -64,6 +66,7 @@ fn Summary.count_parts(self, test: fn(Bounds) -> Bool) -> Size {
   }
 }
 
+// Returns a summary of just this part, which gives it its bounds and filter.
 fn Summary.of_part(take part: Part, part_size: Count?) -> Summary {
   proved require part_size is not none or part.count is none
 
