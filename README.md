@@ -1,80 +1,43 @@
 # bloomtree
-A Stet package that tells you which of thousands of batches might hold a key, so that you only open
-those. It keeps each batch's least and greatest key and a Bloom filter, and none of its other keys.
-Similar batches are grouped under combined filters in a balanced tree, so a lookup skips most of them.
-A large batch can be kept in parts, each with its own bounds and filter.
+This Stet package tells you which of thousands of batches might hold a key, so that you only have to
+open those. A batch is any named collection of keys, such as one file of an archive.
 
-Add it to your project with `stet add PATH/TO/bloomtree local/bloomtree`, and then:
+The package doesn't store a batch's keys. It keeps a *summary*, which has the least and the greatest
+key (the *bounds*) and a Bloom filter, a pattern of bits that can rule keys out. Similar batches are
+grouped under combined filters in a balanced tree, so a lookup skips most of them.
+
+## Registering batches and looking up a key
+Add the package to your project with `stet add PATH/TO/bloomtree local/bloomtree`. Each example here is
+a whole program, and the comment beside each print shows what it prints.
 
 ```stet
-import local/bloomtree { Index, Shape, Summary }
+import local/bloomtree { Index, Shape }
 
 fn main() {
   var index = Index.new(Shape.for_keys(10_000))
   index.put("march", ["gull", "heron"])
   index.put("april", ["heron", "tern"])
   Console.print("{index.candidates("heron")}")  // ["april", "march"]
-
-  index.put("march", ["wren"])  // This replaces the batch.
-  index.remove("april")
-  Console.print("{index.candidates("heron")}")  // []
-
-  // Keys can also be any bytes, added one at a time.
-  var summary = Summary.new(index.shape())
-  summary.add([0xca, 0xfe])
-
-  // Store a summary beside its batch, and you can rebuild the index without reading any keys.
-  saved = summary.to_bytes()
-  index.put_summary("may", Summary.from_bytes(index.shape(), saved))
-  Console.print("{index.candidates([0xca, 0xfe])}")  // ["may"]
-
-  Console.print("{index.report()}")  // 0 of 1 branch saturated
-
-  // If batches differ greatly in size, give the index a part size.
-  var archive = Index.new(Shape.for_keys(1000), part_size: 500)
-  archive.put("census", List.filled_by(1200, n => "bird {n}"))
-  if archive.summary("census") is some(census) {
-    Console.print("{census.parts().size} parts")  // 3 parts
-  }
-
-  // Once you've deleted a batch's keys below a cutoff, drop the parts that held only those.
-  var logs = Index.new(Shape.for_keys(1000), part_size: 2)
-  logs.put("visits", ["2026-12-30", "2026-12-31", "2027-01-01", "2027-01-02"])
-  if logs.expire("visits", "2027") is some(dropped) {
-    Console.print("{dropped} dropped")  // 1 dropped
-  }
-
-  Console.print("{logs.candidates("2026-12-31")}")  // []
+  Console.print("{index.candidates("wren")}")  // []
 }
 ```
 
-A candidate may turn out not to have the key, so open it to make sure. demo/main.stet does that for
-an archive of 1,000 batches. Build it with `stet build demo/main.stet -o tmp/demo`, and run `tmp/demo`.
+A batch that holds the key is always a candidate. A candidate may turn out not to have the key, though,
+so open it to make sure. demo/main.stet does that for an archive of 1,000 batches. Build it with
+`stet build demo/main.stet -o tmp/demo`, and run `tmp/demo`.
 
 | Call | What it does |
 |-|-|
-| `Index.new(shape, part_size = none)` | Makes an empty index, all of whose filters have this shape. |
-| `put(name, keys)` | Registers a batch, in place of any that has this name. It's cut into parts if the index has a part size. |
-| `put_summary(name, summary)` | Registers a summary as it is, plain or with any part size. It fails if that has another shape. |
-| `remove(name)` | Removes a batch, and says whether there was one. |
-| `expire(name, cutoff)` | Drops each of a batch's parts whose keys are all below the cutoff, which is text or bytes. Returns how many it dropped, or none if there's no such batch. |
-| `candidates(key)` | Returns the names of the batches that might hold the key, sorted. |
-| `report(threshold = 0.5)` | Flags each branch whose filter lets through at least this share of the keys that it doesn't hold, and each batch whose rate (see below) is at least that. Print it, or read its fields. |
-| `lookup_cost(key)` | Returns how many summaries a lookup of the key tests. |
-| `summary(name)`, `names()`, `size()`, `shape()`, `part_size` | Say what's registered, and how. |
-
-| A summary's call | What it does |
-|-|-|
-| `Summary.new(shape, part_size = none)` | Makes a summary of no keys. With no part size it's *plain*, and all that it's given goes in one part, whose count is unknown. |
-| `Summary.of(shape, keys, part_size = none)` | Makes one of these text keys. With a part size they're sorted, rid of repeats and cut into runs of that many. `Summary.of_byte_keys` takes bytes. |
-| `add(key)` | Does nothing if the last part lets the key through. Otherwise the key joins that part if its count is below the part size, or else begins a new one. |
-| `add_all(other)` | Takes the other's parts in order. Each joins the last part if their counts are known and add up to at most this summary's part size, or else goes at the end, whole. |
-| `may_hold(key)` | Says whether one of its parts lets the key through. |
-| `parts()` | Returns a copy of each part, with its `bounds`, `filter` and `count`, which is none if it's unknown. The summary's own `bounds` and `filter` are their union. |
-| `false_positive_rate()` | Returns the batch's rate: the greatest sum of the rates of parts whose bounds all cover one key. |
-| `to_bytes()`, `Summary.from_bytes(shape, bytes)` | Save and load it, with its part size and parts. A version from before parts can only load a plain one. |
+| `Index.new(shape, part_size = none)` | It makes an empty index, all of whose filters have this shape. |
+| `put(name, keys)` | It registers a batch, in place of any that has this name. |
+| `remove(name)` | It removes a batch, and says whether there was one. |
+| `candidates(key)` | It returns the names of the batches that might hold the key, sorted. |
+| `summary(name)`, `names()`, `size()`, `shape()`, `part_size` | These say what's registered, and how. |
+| `lookup_cost(key)` | It returns how many summaries a lookup of the key tests. |
+| `report(threshold = 0.5)` | It flags each branch of the tree that's *saturated*, which means that its filter lets through at least this share of the keys that it doesn't hold. It also flags each batch whose summary's `false_positive_rate()` is that high. Print the report, or read its fields. |
 
 ## Choosing a shape
+A *shape* is the number of bits in a filter, and the number of them that each key sets.
 `Shape.for_keys(n, false_positive_rate = 0.01)` sizes a filter for n different keys, which at that
 rate takes 1.2 bytes a key. Keep n at 100 or more, since a smaller filter lets through more than you
 asked for: 1.2% if it's for 5 keys, and 1.7% for one. You can also write `Shape { bits, hashes }`.
@@ -87,16 +50,85 @@ flags batches then you're opening them for nothing. Either way, build a new inde
 if only the large batches are flagged, with a part size.
 
 If you'll expire batches a little at a time, go by "Sizes for batches that expire" instead, and not by
-this section or the next.
+this section or "Choosing a part size".
 
 Keys are ordered by their bytes, so write numbers with leading zeros or in big-endian form, and the
 bounds will rule more out.
 
-## Choosing a part size
-Use one if a filter that suits most of your batches is too small for the largest. Choose the shape
-for a typical batch, as above, and **make the part size half of the shape's n.** At n itself, each
-large batch is a false candidate for about the shape's rate of the keys within its bounds. At half of
-n, that falls from 1% to 0.025%. Above n, the parts saturate too.
+## Building and saving summaries
+You can build a summary yourself, which suits keys that aren't text or that you read a few at a time. A
+key can be any bytes. If you store each summary beside its batch, you can later rebuild the index
+without reading any keys.
+
+```stet
+import local/bloomtree { Index, Shape, Summary }
+
+fn main() {
+  shape = Shape.for_keys(10_000)
+  var summary = Summary.of(shape, ["gull", "heron"])
+  summary.add([0xca, 0xfe])
+  saved = summary.to_bytes()
+
+  var index = Index.new(shape)
+  index.put_summary("may", Summary.from_bytes(shape, saved))
+  Console.print("{index.candidates([0xca, 0xfe])}")  // ["may"]
+  Console.print("{index.report()}")  // 0 of 1 branch saturated
+}
+```
+
+| Call | What it does |
+|-|-|
+| `Summary.new(shape, part_size = none)` | It makes a summary of no keys. |
+| `Summary.of(shape, keys, part_size = none)` | It makes a summary of these text keys. `Summary.of_byte_keys` takes bytes. |
+| `add(key)`, `add_all(other)` | These add one key, or all the keys of another summary of the same shape. |
+| `may_hold(key)` | It says whether the summary lets the key through, and is false only if the key isn't in it. |
+| `to_bytes()`, `Summary.from_bytes(shape, bytes)` | These save and load a summary. Loading fails if the bytes are damaged, or were saved with another shape. |
+| `index.put_summary(name, summary)` | It registers a summary as it is, whatever the index's part size is. It fails if the summary has another shape. |
+
+The saved bytes have a checksum, which is for accidents. It won't stop a forgery, which can hide a
+batch's keys.
+
+## Keeping large batches in parts
+A filter that suits most of your batches may be too small for the largest. If you give the index a part
+size, `put` sorts each batch's keys, drops repeats and cuts them into *parts* of that many. Each part
+has its own bounds and filter, and the batch is a candidate only if one of them lets the key through.
+
+```stet
+import local/bloomtree { Index, Shape }
+
+fn main() {
+  var index = Index.new(Shape.for_keys(1000), part_size: 500)
+  index.put("census", List.filled_by(1200, n => "bird {n}"))
+  Console.print("{index.candidates("bird 7")}")  // ["census"]
+  if index.summary("census") is some(census) {
+    Console.print("{census.parts().size} parts")  // 3 parts
+  }
+}
+```
+
+A summary that you build can have a part size too, which is saved with its parts. A summary without one
+is *plain*, and all that it's given goes in one part, whose count is unknown. A version of the package
+from before parts can only load a plain one.
+
+| Call | What it does with parts |
+|-|-|
+| `Summary.of(shape, keys, part_size)` | It cuts the keys as `put` does. |
+| `add(key)` | It does nothing if the last part lets the key through. Otherwise the key joins that part if its count is known and below the part size, or else begins a new one. |
+| `add_all(other)` | It takes the other's parts in order. Each joins the last part if their counts are known and add up to at most this summary's part size, or else goes at the end, whole, however large it is. |
+| `parts()` | It returns a copy of each part, with its `bounds`, `filter` and `count`, which is none if it's unknown. The summary's own `bounds` and `filter` are their union. |
+| `false_positive_rate()` | It returns the batch's *rate*, which is the greatest sum of the rates of parts whose bounds all cover one key. |
+
+**Keys that are added singly and out of order make overlapping parts, whose false candidates add up.**
+Fifty parts that each let through 1% have a rate of 1% if they're apart, and 50% if they all overlap.
+So give a batch's keys all at once, or add them in order.
+
+**Each part reveals two real keys,** its least and its greatest, to anyone who can read the index or
+a saved summary. With a part size of 1 or 2, that can be every key.
+
+### Choosing a part size
+Choose the shape for a typical batch, as above, and **make the part size half of the shape's n.** At n
+itself, each large batch is a false candidate for about the shape's rate of the keys within its bounds.
+At half of n, that falls from 1% to 0.025%. Above n, the parts saturate too.
 
 A batch of one part takes one filter's memory, and one of p parts takes p + 1. This is what was
 measured for 2,000 batches of random keys, typically 150 of them and at most 22,000:
@@ -116,17 +148,29 @@ which took 2 µs for a random key among 100,000 parts. That's so if the keys wer
 added in rising order, and still so once the summary has been expired, or saved and loaded. If even one
 part is out of order, a lookup reads them one by one, which took 450 µs among as many.
 
-**Keys that are added singly and out of order make overlapping parts, whose false candidates add up.**
-Fifty parts that each let through 1% have a rate of 1% if they're apart, and 50% if they all overlap.
-So give a batch's keys all at once, or add them in order.
-
-**Each part reveals two real keys,** its least and its greatest, to anyone who can read the index or
-a saved summary. With a part size of 1 or 2, that can be every key.
-
 ## Expiring old keys
-`expire` needs none of the batch's keys. The parts that stay are as they were, and the batch's own
-bounds and filter become their union. If none stays, it's still registered, like a batch with no keys.
-If you keep a saved summary beside the batch, save it again.
+Once you've deleted a batch's keys below some cutoff, `expire` drops the parts that held only those.
+It needs none of the batch's keys, and the cutoff can be text or bytes. It returns how many parts it
+dropped, or none if there's no such batch.
+
+```stet
+import local/bloomtree { Index, Shape }
+
+fn main() {
+  var index = Index.new(Shape.for_keys(1000), part_size: 2)
+  index.put("visits", ["2026-12-30", "2026-12-31", "2027-01-01", "2027-01-02"])
+  if index.expire("visits", "2027") is some(dropped) {
+    Console.print("{dropped} dropped")  // 1 dropped
+  }
+
+  Console.print("{index.candidates("2026-12-31")}")  // []
+  Console.print("{index.candidates("2027-01-01")}")  // ["visits"]
+}
+```
+
+The parts that stay are as they were, so their bounds and counts still include any deleted keys. The
+batch's own bounds and filter become their union. If none stays, it's still registered, like a batch
+with no keys. If you keep a saved summary beside the batch, save it again.
 
 **A part that begins below the cutoff but reaches it stays, whole,** since dropping it would hide keys
 that you still have. The batch is a candidate for that part's deleted keys until a later cutoff passes
@@ -145,7 +189,8 @@ combining keep its bounds. Then replace every saved copy of the summary, backups
 any earlier copy of the index or a report. The package doesn't wipe the memory that it frees.
 
 A call that drops anything copies the parts that stay, and places the batch in the tree as a
-replacement would. That took 17 ms for 20,000 parts of 1.2 KB, and 1 s for 5 million tiny ones.
+replacement would. That took 17 ms for 20,000 parts of 1.2 KB, and 1 s for 5 million tiny ones. A
+call that drops nothing changes nothing.
 
 ### Sizes for batches that expire
 Only whole parts expire, and with the sizes under "Choosing a part size" a typical batch is one part.
@@ -199,77 +244,46 @@ thousands of batches have the same one.
 ## What's proved
 These hold for all keys, shapes and part sizes, after any series of calls. They assume that Stet's own
 libraries keep their claims, and that memory doesn't run out. None of them says how long a call takes,
-or how often a candidate is false.
+or how often a candidate is false. proved.stet leads from each rule in NOTES.md to its exact claims.
 
-**Lookups**
-- A batch that was registered with a key is among that key's candidates, whatever is then done to
-  other batches. That's also so if its summary was cut into parts, built a key at a time, combined
-  with another, or saved and read back, and if it was expired with a cutoff at or below that key.
-- The candidates are exactly the batches whose own summaries let the key through. They're sorted, and
-  none is named twice.
-- `lookup_cost` counts the root, and the children of each branch that's reached and lets the key
-  through. A batch counts once, however many of its parts are read.
-
-**Summaries and parts**
-- A summary that you build from keys has the least and the greatest as its bounds, and just the bits
-  that they set, at most `hashes` for each. It rules out a key that's outside those bounds, or that
-  needs any other bit.
-- A summary lets a key through exactly if one of its parts does. Its own bounds and filter are the
-  union of theirs.
-- A summary always knows whether its parts are in order and don't overlap, however it was made.
-- Parts never add a candidate. However a summary is cut, added to, combined, saved or expired, it lets
-  through no key that a plain one with the same keys and cutoffs would rule out.
-- Adding and combining never take a part's count past the part size, though a larger part that's
-  combined in is kept whole. This limits the count, and not the keys: `add` doesn't count a key that
-  the last part already lets through, so a saturated part can take in any number.
-- The parts cut from keys given all at once are in order and don't overlap. Each has the part size as
-  its count, but the last may have less.
-- `from_bytes` accepts whatever `to_bytes` wrote, given the same shape. The summary that it returns has
-  the same part size and parts, with the same bounds, bits and counts.
-
-**Changes**
-- Registering, replacing, expiring or removing a batch leaves every other as it was. A replaced batch
-  has just its new summary, and a removed one isn't a candidate until it's registered again.
-- Expiring drops exactly the parts whose greatest keys are below the cutoff. It returns how many, or
-  none exactly if there's no such batch. If it drops nothing, it changes nothing.
-- The parts that stay keep their order, bounds, filters and counts, even if those include keys that
-  you've deleted. The summary keeps its part size, or stays plain.
-- Expiring never makes a batch a candidate for a key that it wasn't a candidate for before. Doing it
-  again with the same cutoff drops nothing and changes nothing.
-- `names` and `size` are those of the registered batches.
-
-**The tree and the report**
-- Each branch's filter is the union of its children's, and its bounds are the narrowest around theirs.
-- The tree is balanced. All its batches are at the same depth, each branch has at most 8 children, and
-  each but the root has at least 3. So its height grows with the logarithm of the number of batches.
-- Placing a batch in the tree never tests a key against any batch's parts.
-- The report flags exactly the branches and batches whose `false_positive_rate()` is at least the
-  threshold, once each. A batch with no keys is never flagged.
-- The report has the tree's height and number of branches, and each flagged branch's own depth, bounds,
-  batches, fill and rate.
-
-**Every call** ends, and none panics, apart from the mistakes under "What's checked at run time". That
-includes `from_bytes` on any bytes. No recursion is more than 21 levels deep.
+- **No key is lost.** A batch that was registered with a key is among that key's candidates, however
+  its summary was built, combined or saved. It stays so until it's replaced, removed or expired with a
+  cutoff above that key.
+- **Lookups are exact.** The candidates are just the batches whose own summaries let the key through,
+  sorted and named once each. A summary that's made from keys rules out any key that's outside their
+  bounds, or that needs a bit which none of them set.
+- **A change touches one batch.** Registering, replacing, expiring or removing a batch leaves every
+  other as it was. A replaced batch has just its new summary, and a removed one isn't a candidate.
+- **The tree stays sound.** Each branch's filter and bounds are the union of its children's, and the
+  tree's height grows with the logarithm of the number of batches.
+- **The report is exact.** It flags just the branches and the batches with keys whose
+  `false_positive_rate()` reaches the threshold. Working out that rate is only tested.
+- **Parts never add a candidate** that a plain summary with the same keys and cutoffs would rule out.
+  Those that are cut from keys given all at once don't overlap, and no part's count grows past the part
+  size. That doesn't limit its keys, since `add` doesn't count one that the last part lets through.
+- **Expiring drops just the parts whose greatest keys are below the cutoff.** It never adds a
+  candidate, and doing it again changes nothing.
+- **A saved summary loads as it was,** with the same part size, bounds, bits and counts.
+- **Every call ends, and none panics,** apart from the mistakes under "What's checked at run time". That
+  includes `from_bytes` on any bytes.
 
 ## What's only tested
-- That a filter for 100 keys or more has about the false positive rate that it was sized for.
-- That `bits_set`, `fill` and `false_positive_rate` are worked out correctly, for a filter and for a
-  summary in parts. The report relies on these.
-- That a part cut from keys given all at once has as many different keys as its count says, and no
+- A filter for 100 keys or more has about the false positive rate that it was sized for.
+- `bits_set`, `fill` and `false_positive_rate` are worked out correctly, for a filter and for a summary
+  in parts.
+- A part that's cut from keys given all at once has as many different keys as its count says, and no
   bits but theirs.
-- That similar batches end up together, and so how much of the tree a lookup skips.
-- That a key is tested in logarithmic time among parts that are in order, and that changing a batch
-  takes no longer if others have many parts.
-- That a summary of one part takes one filter's memory.
-- The default threshold, and how a report or a failure is printed.
-- That a summary which an earlier version saved still holds its keys, and that a damaged one, or one
-  of another shape, is refused. The checksum is for accidents. It won't stop a forgery, which can hide
-  a batch's keys.
+- Similar batches end up together, so that a lookup skips much of the tree.
+- A key is tested in logarithmic time among parts that are in order, and changing a batch takes no
+  longer if others have many parts.
+- A summary of one part takes one filter's memory.
+- The default threshold is a half, and reports and failures are printed in the expected words.
+- A summary that an earlier version saved still holds its keys. A damaged one, or one of another shape,
+  is refused.
 
-The tests also compare the index with a map of every batch's keys, and the report with one that's
-worked out bit by bit, through thousands of changes. They compare a summary's parts and rate with a
-model that keeps each part's keys. test/large.stet does 20,000 batches, and batches of 100,000 parts,
-test/speed.stet times such archives, and test/importer.sh runs the example above in a new project.
+The tests also compare the index, its report and its summaries with simple models, through thousands of
+changes. The scripts in test/ try 20,000 batches and batches of 100,000 parts, and run each example
+above. slow/importer.sh proves and runs those examples in a new project.
 
 ## What's checked at run time
 Two mistakes of a caller's panic: a report's threshold that isn't above 0 and at most 1, and

@@ -47,7 +47,8 @@ test "a summary of one part takes one filter's memory, however it was made" (edi
   })
 }
 
-// The model follows README.md's table of a summary's calls, and keeps each part's keys.
+// The model follows README.md's table of what each call does with parts, and keeps each part's
+// keys.
 type Model { shape: Shape, part_size: Count?, parts: List<ModelPart> = [] }
 type ModelPart { keys: List<List<u8>>, count: Int? }
 
