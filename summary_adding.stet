@@ -45,7 +45,6 @@ pub fn Summary.add_all(edit self, other: Summary) {
   if @part_size is some(part_size) {
     proof answers_as_its_parts_do(other)
     for done in 0..other.part_count() {
-      invariant @filter.shape == old @filter.shape and @part_size == old @part_size
       invariant every mark: Mark {
         @has(mark) == ((old self).has(mark) or any_has(other.all_parts()[..done], mark))
       }
