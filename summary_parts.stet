@@ -92,7 +92,8 @@ fn Summary.push_part(edit self, take part: Part) {
     @stored = :several(PartList { parts: @parts(), is_in_order: true })
   }
 
-  widen(edit @bounds, part.bounds.low, part.bounds.high)
+  edit bounds = @bounds else never
+  bounds.widen(part.bounds.low, part.bounds.high)
   @filter.add_all(part.filter)
 
   :several(list) = edit @stored else never
